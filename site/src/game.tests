@@ -1,0 +1,107 @@
+import ./helpers { played, wandered }
+
+test "each crew starts with a guest in its fast car" {
+  game = Game(:meridian, :gold)
+  expect game.cabins.map(cabin => cabin.guests().size) == [0, 1, 0, 0, 1, 0]
+  expect game.cabins[1].count(:gold) == 1 and game.cabins[4].count(:jade) == 1
+}
+
+test "every hotel is the same for both crews" (hotel: Hotel) {
+  expect starting_floors(hotel).reversed() == starting_floors(hotel).map(floor => floor)
+  for bridge in hotel.bridges() {
+    expect hotel.has_bridge(bridge.floor, 5 - bridge.east, 5 - bridge.west)
+  }
+}
+
+test "a guest gets out at the roof, and the counterweight picks one up in the lobby" {
+  game = played([:drive(:pearl, -3), :drive(:iris, -1), :drive(:pearl, -1), :drive(:iris, -1)])
+  expect game.cabins[0].count(:gold) == 1
+
+  var next = game
+  for notches in [3, 3, 2] {
+    next = next.after(:drive(:pearl, notches))
+    next = next.after(:drive(:rose, 1))
+  }
+
+  expect next.score(:gold) == 1 and next.score(:jade) == 0
+  expect next.cabins[0].is_empty() and next.cabins[5].count(:jade) == 1
+}
+
+test "a crew holds a winch until it drives another" {
+  game = played([:drive(:rose, 1)])
+  expect not game.allows(:drive(:rose, -1))
+  expect game.after(:drive(:iris, -1)).allows(:drive(:rose, 1))
+  expect played([:drive(:rose, 1), :drive(:iris, -1), :drive(:pearl, 1)]).allows(:drive(:rose, -1))
+}
+
+test "a guest can cross into a rival's car, and keeps their crew" {
+  game = played([:drive(:rose, 2), :drive(:iris, -2), :transfer(1, 4)])
+  expect game.cabins[1].is_empty()
+  expect game.cabins[4].count(:gold) == 1 and game.cabins[4].count(:jade) == 1
+  expect not game.allows(:drive(:rose, 1))
+
+  delivered = game.after(:drive(:iris, -2))
+  expect delivered.score(:gold) == 1 and delivered.score(:jade) == 1
+}
+
+test "a transfer needs the crew's own guest, a level car and one bridge that reaches both" {
+  opening: List<Move> = [:drive(:rose, 2), :drive(:iris, -2)]
+  expect played(opening).allows(:transfer(1, 5))
+  expect not played(opening).allows(:transfer(4, 5))
+  expect not played(opening).allows(:transfer(1, 2))
+  expect not played([]).allows(:transfer(1, 4))
+
+  // The Belvedere has a bridge in each wing on floor 4, and they don't meet.
+  expect played(opening, hotel: :belvedere).allows(:transfer(1, 0))
+  expect not played(opening, hotel: :belvedere).allows(:transfer(1, 5))
+}
+
+test "a full car takes nobody else" {
+  game = played([:drive(:rose, 1), :drive(:iris, -1), :transfer(1, 4), :drive(:iris, -1)])
+  expect game.cabins[4].is_full()
+  refilled = played([
+    :drive(:rose, 1), :drive(:iris, -1), :transfer(1, 4), :drive(:pearl, 1),
+    :drive(:rose, -1), :drive(:pearl, 1), :drive(:rose, 1), :transfer(4, 5),
+  ])
+  expect refilled.allows(:transfer(1, 4))
+  expect not refilled.after(:transfer(1, 4)).allows(:transfer(5, 4))
+}
+
+test "a reconnection can't be undone on the very next turn" {
+  game = played([:drive(:rose, 2), :reconnect(0, 1)])
+  expect game.rigging.cable_of(0) == :rose
+  expect not game.allows(:reconnect(0, 1)) and not game.allows(:reconnect(1, 0))
+  expect game
+    .after(:drive(:rose, 1))
+    .after(:drive(:iris, -1))
+    .after(:drive(:rose, -1))
+    .allows(:reconnect(0, 1))
+}
+
+// Both crews run their fast cars up and down, and Gold is always one turn ahead.
+fn race() -> List<Move> {
+  var moves = List<Move>()
+  for notches in [2, 2, -2, -2, 2, 2, -2, -2, 2] {
+    moves.extend([:drive(:rose, notches), :drive(:iris, -notches)])
+  }
+
+  moves
+}
+
+test "the third guest on the roof ends the game" {
+  expect played(race()).winner() is none
+  game = played(race()).after(:drive(:rose, 2))
+  expect game.winner() == :gold and game.score(:jade) == 2
+  expect game.moves().is_empty()
+}
+
+test "if one car brings both crews their third guest, its driver wins" {
+  game = played(race() + [:transfer(1, 4), :drive(:iris, -2)])
+  expect game.score(:gold) == 3 and game.score(:jade) == 3
+  expect game.winner() == :jade
+}
+
+test "the list of moves has each one that's allowed, once" (hotel: Hotel, picks: [u8], move: Move) {
+  game = wandered(hotel, picks)
+  expect game.moves().count(listed => listed == move) == if game.allows(move) { 1 } else { 0 }
+}

@@ -1,0 +1,22 @@
+// What the tests of several files share.
+import ./game { Game, Move }
+import ./hotel { Hotel }
+
+// The game after these moves, with Gold going first.
+pub fn played(moves: [Move], hotel: Hotel = :meridian) -> Game {
+  var game = Game(hotel, :gold)
+  for move in moves { game = game.after(move) }
+  game
+}
+
+// A game that's played by using each number to pick one of the moves that are allowed.
+pub fn wandered(hotel: Hotel, picks: [u8]) -> Game {
+  var game = Game(hotel, :gold)
+  for pick in picks {
+    moves = game.moves()
+    if moves.is_empty() { break }
+    game = game.after(moves[Int(pick) % moves.size])
+  }
+
+  game
+}
