@@ -1,6 +1,6 @@
 // The rules of the game: whose turn it is, what they may do, and who has won.
 import json { Json }
-import ./building { Car, Crew, cars, lobby, owner, roof }
+import ./building { Car, Crew, Floor, cars, lobby, owner, roof }
 import ./cabin { Cabin, Guest }
 import ./hotel { Hotel, starting_floors }
 import ./rigging { Cable, Notches, Rigging, every_drive }
@@ -14,7 +14,9 @@ pub type Move =
 
 pub Move is Json
 
-// The arrays of two have an item for each crew.
+// For each crew, how many guests have left the lobby, and how many have reached the roof.
+type Tally { boarded: [Int; 2] = [0, 0], arrived: [Int; 2] = [0, 0] }
+
 pub type Game {
   pub readonly hotel: Hotel,
   pub readonly rigging: Rigging,
@@ -22,13 +24,17 @@ pub type Game {
   pub readonly cabins: [Cabin; 6] = [Cabin {}; 6],
   pub readonly last_move: Move? = none,
   held: [Cable?; 2] = [none, none],
-  boarded: [Int; 2] = [0, 0],
-  arrived: [Int; 2] = [0, 0],
+  tally: Tally = Tally {},
 }
   // Every guest who has left the lobby is in a car or on the roof.
   claim every crew: Crew {
-    @boarded[Int(crew)] == @arrived[Int(crew)] + riding(@cabins, crew)
+    @tally.boarded[Int(crew)] == @tally.arrived[Int(crew)] + riding(@cabins, crew)
   }
+  // Nobody is left in a car at the roof.
+  claim every car: Car { @rigging.floors[car] < roof or @cabins[car].is_empty() }
+  // No cable is so long or so short that its cars have no room to move.
+  claim @rigging.lengths[0] == roof
+    and every length in @rigging.lengths { roof <= length <= 2 * roof }
 
 spec fn riding(cabins: [Cabin; 6], crew: Crew) -> Int {
   cabins[0].count(crew)
@@ -41,17 +47,20 @@ spec fn riding(cabins: [Cabin; 6], crew: Crew) -> Int {
 
 pub fn Game.new(hotel: Hotel, first: Crew) -> Game {
   var game = Game { hotel, rigging: Rigging(starting_floors(hotel)), turn: first }
-  for car in cars { game.open_doors(car) }
+  for car in cars {
+    game.tally.open_doors(edit game.cabins[car], car, game.rigging.floors[car])
+  }
+
   game
 }
 
-pub fn Game.floor(self, car: Car) -> Int { @rigging.floors[car] }
+pub fn Game.floor(self, car: Car) -> Floor { @rigging.floors[car] }
 
 // How many of a crew's guests have reached the roof.
-pub fn Game.score(self, crew: Crew) -> Int { @arrived[Int(crew)] }
+pub fn Game.score(self, crew: Crew) -> Int { @tally.arrived[Int(crew)] }
 
 // How many of a crew's guests have left the lobby.
-pub fn Game.guests_boarded(self, crew: Crew) -> Int { @boarded[Int(crew)] }
+pub fn Game.guests_boarded(self, crew: Crew) -> Int { @tally.boarded[Int(crew)] }
 
 // A crew holds the winch that it drove last, and the other crew can't drive that one. Without this
 // rule, every climb could be undone on the next turn.
@@ -113,6 +122,45 @@ fn Game.offer(self, edit moves: List<Move>, move: Move) {
 pub fn Game.after(self, move: Move) -> Game {
   require @allows(move)
 
+  // No move stretches or shortens a cable.
+  claim result.rigging.lengths == @rigging.lengths
+
+  // Every climb sends the car's counterweight down, by as much as the pulley's ratio says.
+  claim every car: Car {
+    (cable, other) = (@rigging.cable_of(car), @rigging.counterweight(car))
+    (result.floor(car) - @floor(car)) * cable.strands(owner(car))
+      == (@floor(other) - result.floor(other)) * cable.strands(owner(other))
+  }
+
+  // A car gains a guest only in the lobby, or from a car at the same bridge.
+  claim every car: Car, crew: Crew {
+    if result.cabins[car].count(crew) > @cabins[car].count(crew) {
+      (result.floor(car) == lobby and owner(car) == crew)
+        or any other: Car { has_crossed(self, result, crew, other, car) }
+    }
+  }
+
+  // A car loses a guest only at the roof, or to a car at the same bridge.
+  claim every car: Car, crew: Crew {
+    if result.cabins[car].count(crew) < @cabins[car].count(crew) {
+      result.floor(car) == roof or any other: Car { has_crossed(self, result, crew, car, other) }
+    }
+  }
+
+  // A crew scores for just those of its guests whose car has come to the roof.
+  claim every crew: Crew {
+    result.score(crew) - @score(crew) == lifted_to_roof(self, result, crew)
+  }
+
+  // A car gets a different cable only by trading with a car that's level with it.
+  claim every car: Car {
+    result.rigging.cable_of(car) == @rigging.cable_of(car) or any other: Car {
+      @floor(other) == @floor(car) and @rigging.cable_of(other) == result.rigging.cable_of(car)
+    }
+  }
+
+  claim result.turn != @turn and result.hotel == @hotel
+
   var next = self
   match move {
     :drive(cable, notches) => next.drive(cable, notches)
@@ -125,13 +173,39 @@ pub fn Game.after(self, move: Move) -> Game {
   next
 }
 
+// Whether the crew whose turn it was has walked a guest between two cars that stand at one bridge.
+spec fn has_crossed(before: Game, after: Game, crew: Crew, from: Car, to: Car) -> Bool {
+  crew == before.turn
+    and after.rigging == before.rigging
+    and after.cabins[from].count(crew) == before.cabins[from].count(crew) - 1
+    and after.cabins[to].count(crew) == before.cabins[to].count(crew) + 1
+    and any bridge in before.hotel.bridges() {
+      before.floor(from) == bridge.floor
+        and bridge.west <= from <= bridge.east
+        and before.floor(to) == bridge.floor
+        and bridge.west <= to <= bridge.east
+    }
+}
+
+spec fn lifted_to_roof(before: Game, after: Game, crew: Crew) -> Int {
+  cars.sum(car => if after.floor(car) == roof { before.cabins[car].count(crew) } else { 0 })
+}
+
+// Until someone has won, the crew whose turn it is has a move.
+pub proof fn is_never_stuck(game: Game) {
+  claim game.winner() is not none or any cable: Cable {
+    game.allows(:drive(cable, 1)) or game.allows(:drive(cable, -1))
+  }
+}
+
 fn Game.drive(edit self, cable: Cable, notches: Notches) {
   proved require @rigging.can_drive(cable, notches)
 
   @rigging.drive(cable, notches)
   @held[Int(@turn)] = cable
-  @open_doors(@rigging.car_on(cable, :gold))
-  @open_doors(@rigging.car_on(cable, :jade))
+  pair = @rigging.pairs[Int(cable)]
+  @tally.open_doors(edit @cabins[pair.gold], pair.gold, @rigging.floors[pair.gold])
+  @tally.open_doors(edit @cabins[pair.jade], pair.jade, @rigging.floors[pair.jade])
 }
 
 fn Game.transfer(edit self, from: Car, to: Car) {
@@ -142,14 +216,14 @@ fn Game.transfer(edit self, from: Car, to: Car) {
 }
 
 // Everyone gets out at the roof. In the lobby, an empty car takes on one of its own crew's guests.
-fn Game.open_doors(edit self, car: Car) {
-  if @floor(car) == roof {
-    @arrived[Int(Crew.gold)] += @cabins[car].count(:gold)
-    @arrived[Int(Crew.jade)] += @cabins[car].count(:jade)
-    @cabins[car] = Cabin {}
-  } else if @floor(car) == lobby and @cabins[car].is_empty() {
+fn Tally.open_doors(edit self, edit cabin: Cabin, car: Car, floor: Floor) {
+  if floor == roof {
+    @arrived[Int(Crew.gold)] += cabin.count(:gold)
+    @arrived[Int(Crew.jade)] += cabin.count(:jade)
+    cabin = Cabin {}
+  } else if floor == lobby and cabin.is_empty() {
     crew = owner(car)
-    @cabins[car].let_in(Guest { crew, number: @boarded[Int(crew)] })
+    cabin.let_in(Guest { crew, number: @boarded[Int(crew)] })
     @boarded[Int(crew)] += 1
   }
 }
