@@ -47,6 +47,11 @@ spec fn riding(cabins: [Cabin; 6], crew: Crew) -> Int {
 
 pub fn Game.new(hotel: Hotel, first: Crew) -> Game {
   var game = Game { hotel, rigging: Rigging(starting_floors(hotel)), turn: first }
+
+  // A guest on each end of the even cable gives the crews something to fight over. Without them,
+  // whoever went first could win just by running their fast car up and down.
+  game.tally.board(edit game.cabins[0], :gold)
+  game.tally.board(edit game.cabins[5], :jade)
   for car in cars {
     game.tally.open_doors(edit game.cabins[car], car, game.rigging.floors[car])
   }
@@ -222,8 +227,13 @@ fn Tally.open_doors(edit self, edit cabin: Cabin, car: Car, floor: Floor) {
     @arrived[Int(Crew.jade)] += cabin.count(:jade)
     cabin = Cabin {}
   } else if floor == lobby and cabin.is_empty() {
-    crew = owner(car)
-    cabin.let_in(Guest { crew, number: @boarded[Int(crew)] })
-    @boarded[Int(crew)] += 1
+    @board(edit cabin, owner(car))
   }
+}
+
+fn Tally.board(edit self, edit cabin: Cabin, crew: Crew) {
+  proved require cabin.is_empty()
+
+  cabin.let_in(Guest { crew, number: @boarded[Int(crew)] })
+  @boarded[Int(crew)] += 1
 }

@@ -1,9 +1,9 @@
 import ./helpers { played, wandered }
 
-test "each crew starts with a guest in its fast car" {
+test "each crew starts with a guest on the even cable, and one in its fast car" {
   game = Game(:meridian, :gold)
-  expect game.cabins.map(cabin => cabin.guests().size) == [0, 1, 0, 0, 1, 0]
-  expect game.cabins[1].count(:gold) == 1 and game.cabins[4].count(:jade) == 1
+  expect game.cabins.map(cabin => cabin.count(:gold)) == [1, 1, 0, 0, 0, 0]
+  expect game.cabins.map(cabin => cabin.count(:jade)) == [0, 0, 0, 0, 1, 1]
 }
 
 test "every hotel is the same for both crews" (hotel: Hotel) {
@@ -13,18 +13,19 @@ test "every hotel is the same for both crews" (hotel: Hotel) {
   }
 }
 
-test "a guest gets out at the roof, and the counterweight picks one up in the lobby" {
-  game = played([:drive(:pearl, -3), :drive(:iris, -1), :drive(:pearl, -1), :drive(:iris, -1)])
-  expect game.cabins[0].count(:gold) == 1
+test "a guest gets out at the roof, and only an empty car takes one on in the lobby" {
+  game = played([:drive(:pearl, 2), :drive(:iris, -1), :drive(:pearl, 2), :drive(:iris, -1)])
+  expect game.score(:gold) == 1 and game.cabins[0].is_empty()
+  expect game.floor(5) == lobby and game.cabins[5].count(:jade) == 1
 
-  var next = game
-  for notches in [3, 3, 2] {
-    next = next.after(:drive(:pearl, notches))
-    next = next.after(:drive(:rose, 1))
+  // Gold's trip back down lifts Jade's guest to the roof.
+  var back = game
+  for notches in [1, 1, -1, -1] {
+    back = back.after(:drive(:pearl, -2)).after(:drive(:iris, notches))
   }
 
-  expect next.score(:gold) == 1 and next.score(:jade) == 0
-  expect next.cabins[0].is_empty() and next.cabins[5].count(:jade) == 1
+  expect back.score(:gold) == 1 and back.score(:jade) == 1
+  expect back.cabins[0].guests() == [Guest { crew: :gold, number: 2 }]
 }
 
 test "a crew holds a winch until it drives another" {
@@ -57,14 +58,9 @@ test "a transfer needs the crew's own guest, a level car and one bridge that rea
 }
 
 test "a full car takes nobody else" {
-  game = played([:drive(:rose, 1), :drive(:iris, -1), :transfer(1, 4), :drive(:iris, -1)])
-  expect game.cabins[4].is_full()
-  refilled = played([
-    :drive(:rose, 1), :drive(:iris, -1), :transfer(1, 4), :drive(:pearl, 1),
-    :drive(:rose, -1), :drive(:pearl, 1), :drive(:rose, 1), :transfer(4, 5),
-  ])
-  expect refilled.allows(:transfer(1, 4))
-  expect not refilled.after(:transfer(1, 4)).allows(:transfer(5, 4))
+  game = played([:drive(:rose, 2), :drive(:iris, -2), :transfer(1, 0)])
+  expect game.cabins[0].is_full()
+  expect game.allows(:transfer(4, 5)) and not game.allows(:transfer(4, 0))
 }
 
 test "a reconnection can't be undone on the very next turn" {

@@ -27,9 +27,11 @@ pub fn Cable.length_at(self, gold_floor: Floor, jade_floor: Floor) -> Int {
   @gold_strands * (roof - gold_floor) + @jade_strands * (roof - jade_floor)
 }
 
-pub type Notches = Int where -3 <= it <= 3 and it != 0
+pub const longest_drive = 2
 
-pub const every_drive: [Notches; 6] = [3, 2, 1, -1, -2, -3]
+pub type Notches = Int where -longest_drive <= it <= longest_drive and it != 0
+
+pub const every_drive: [Notches; 4] = [2, 1, -1, -2]
 
 // The two cars on a cable.
 pub data Pair { gold: Car, jade: Car }

@@ -6,16 +6,16 @@ test "each cable is cut to fit its cars, and a loop counts twice" {
 
 test "the even cable moves both cars equally far" {
   var rigging = sample()
-  rigging.drive(:pearl, 3)
-  expect rigging.floors == [7, 2, 4, 7, 2, 0]
+  rigging.drive(:pearl, 2)
+  expect rigging.floors == [6, 2, 4, 7, 2, 1]
 }
 
 test "a geared cable moves its fast car twice as far as its slow one" {
   var rigging = sample()
   rigging.drive(:rose, 2)
   expect rigging.floors == [4, 6, 4, 5, 2, 3]
-  rigging.drive(:iris, -3)
-  expect rigging.floors == [4, 6, 1, 5, 8, 3]
+  rigging.drive(:iris, -2)
+  expect rigging.floors == [4, 6, 2, 5, 6, 3]
 }
 
 test "a drive is refused if either car would leave its shaft" {

@@ -1,0 +1,72 @@
+import ./hotel { Hotel }
+import ./helpers { played, wandered }
+
+// Plays a whole game, and gives every position of it.
+fn duel(hotel: Hotel, gold: Skill, jade: Skill, seed: Int) -> List<Game> {
+  var game = Game(hotel, if seed % 2 == 0 { :gold } else { :jade })
+  var positions: List<Game> = [game]
+  for _ in 0..120 {
+    skill = if game.turn == :gold { gold } else { jade }
+    game = game.after(choose(game, skill, positions, seed) else break)
+    positions.push(game)
+  }
+
+  positions
+}
+
+fn wins_of_gold(hotel: Hotel, gold: Skill, jade: Skill) -> Int {
+  var count = 0
+  for seed in 0..10 {
+    if duel(hotel, gold, jade, seed).last()?.winner() == :gold { count += 1 }
+  }
+
+  count
+}
+
+test "the concierge usually beats the bellhop" {
+  for hotel in Hotel.all { expect wins_of_gold(hotel, :concierge, :bellhop) >= 8 }
+}
+
+// Gold shuttles whichever car is on the Rose cable, and pays no attention to Jade.
+fn shuttle(game: Game) -> Move? {
+  is_loaded = game.cabins[game.rigging.car_on(:rose, :gold)].count(:gold) > 0
+  drives = [2, 1].map(size => Move.drive(:rose, if is_loaded { size } else { -size }))
+  drives.first_where(move => game.allows(move)) else choose(game, :bellhop, [], 0)
+}
+
+test "the manager beats a crew that only shuttles its fast car, even if that crew goes first" {
+  set_time_limit(120s)
+  for hotel in Hotel.all {
+    var game = Game(hotel, :gold), earlier = List<Game>()
+    while game.winner() is none and earlier.size < 100 {
+      earlier.push(game)
+      move = if game.turn == :gold { shuttle(game) } else { choose(game, :manager, earlier, 1) }
+      game = game.after(move else break)
+    }
+
+    expect game.winner() == :jade
+  }
+}
+
+test "the linked car's stop is given for a drive, and only for a drive" {
+  expect linked_stop(played([]), :drive(:rose, 2)) == Stop { car: 3, floor: 6 }
+  expect linked_stop(played([:drive(:rose, 2)]), :drive(:iris, -1)) == Stop { car: 2, floor: 7 }
+  expect linked_stop(played([:drive(:rose, 2)]), :reconnect(0, 1)) is none
+}
+
+test "a position that has come up often is avoided" {
+  game = played([:drive(:rose, 2)])
+  usual = choose(game, :concierge, [], 1) else panic("there's no move")
+  expect choose(game, :concierge, List.filled(20, game.after(usual)), 1) != usual
+}
+
+// The rating without alpha-beta's shortcuts.
+fn plain_rating(game: Game, depth: Int) -> Int {
+  if depth == 0 or game.winner() is not none { return search.rate(game, depth, -99_999, 99_999) }
+  game.moves().map(move => -plain_rating(game.after(move), depth - 1)).max() else panic("no move")
+}
+
+test "the search's shortcuts don't change its rating" (hotel: Hotel, picks: [u8]) {
+  game = wandered(hotel, picks)
+  expect search.rate(game, 3, -99_999, 99_999) == plain_rating(game, 3)
+}

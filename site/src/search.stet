@@ -1,0 +1,65 @@
+// Looks ahead through both crews' moves, to judge who is better placed.
+import ./building { Car, Crew, cars, owner, roof }
+import ./game { Game }
+import ./rigging { longest_drive }
+
+// Ratings are in hundredths of a guest.
+const guest_on_roof = 100
+pub const victory = 10_000
+
+// How good the game is for the crew whose turn it is, if both play their best for `depth` turns.
+// This is alpha-beta search: a rating outside `low` to `high` is cut off at that limit, since one
+// of the crews already has something better.
+pub fn rate(game: Game, depth: Int, low: Int, high: Int) -> Int {
+  if game.winner() is some(winner) {
+    // The depth that's left makes a quick win better than a slow one.
+    return if winner == game.turn { victory + depth } else { -victory - depth }
+  }
+
+  if depth <= 0 {
+    return prospects(game, game.turn) - prospects(game, game.turn.rival())
+  }
+
+  var best = low
+  for move in game.moves() {
+    best = max(best, -rate(game.after(move), depth - 1, -high, -best))
+    if best >= high { break }
+  }
+
+  best
+}
+
+fn prospects(game: Game, crew: Crew) -> Int {
+  game.score(crew) * guest_on_roof + cars.sum(car => car_prospects(game, crew, car))
+}
+
+// A guest counts for their own crew in whichever car they ride. That's what leads the search to
+// journeys in a rival's car, or on the end of a cable that the rival is about to wind.
+fn car_prospects(game: Game, crew: Crew, car: Car) -> Int {
+  (floor, guests) = (game.floor(car), game.cabins[car].count(crew))
+  cable = game.rigging.cable_of(car)
+  if guests == 0 {
+    is_fetching = owner(car) == crew and game.cabins[car].is_empty() and game.holds(crew, cable)
+    return if is_fetching and reaches_roof(game, car) { 2 * (roof - floor) } else { 0 }
+  }
+
+  if not reaches_roof(game, car) { return guests * (10 + floor) }
+
+  longest_climb = longest_drive * cable.climb_per_notch(owner(car)).abs()
+  turns_left = (roof - floor).ceil_div(longest_climb)
+  control = if game.holds(crew, cable) {
+    10
+  } else if game.holds(crew.rival(), cable) {
+    -10
+  } else {
+    0
+  }
+
+  guests * (70 - 10 * turns_left + control)
+}
+
+// A car is out of reach of the roof if its counterweight would get to the lobby first.
+fn reaches_roof(game: Game, car: Car) -> Bool {
+  cable = game.rigging.cable_of(car)
+  game.rigging.lengths[Int(cable)] <= roof * cable.strands(owner(car).rival())
+}
