@@ -61,6 +61,10 @@ pub fn Game.new(hotel: Hotel, first: Crew) -> Game {
 
 pub fn Game.floor(self, car: Car) -> Floor { @rigging.floors[car] }
 
+pub fn Game.car_with(self, guest: Guest) -> Car? {
+  cars.first_where(car => @cabins[car].left == guest or @cabins[car].right == guest)
+}
+
 // How many of a crew's guests have reached the roof.
 pub fn Game.score(self, crew: Crew) -> Int { @tally.arrived[Int(crew)] }
 

@@ -1,0 +1,86 @@
+// Plans a guest's way to the roof, by playing the game forward and following that guest.
+import ./building { Car, Crew, Floor, cars, lobby, roof }
+import ./cabin { Guest }
+import ./game { Game }
+import ./opponent { Skill }
+import ./rigging { Cable }
+
+const turns_ahead = 14
+
+pub type Leg =
+  | ride(car: Car, from: Floor, to: Floor, driver: Crew)
+  | cross(from: Car, to: Car, floor: Floor)
+  | rehang(car: Car, cable: Cable)
+
+pub data Journey { guest: Guest, legs: List<Leg> }
+
+// A leg is borrowed if the guest climbs on a turn that the other crew has paid for.
+pub fn Journey.borrows(self, leg: Leg) -> Bool {
+  leg is :ride(_, from, to, driver) and to > from and driver != @guest.crew
+}
+
+// The journey that a crew expects one of its guests to make, if any gets to the roof soon enough.
+// `positions` is the game so far, and `skill` is how that crew plays.
+pub fn plan(positions: [Game], crew: Crew, skill: Skill, seed: Int) -> Journey? {
+  journeys = completed_journeys(forecast(positions, crew, skill, seed), crew)
+  journeys.first_where(journey => journey.legs.any(leg => journey.borrows(leg)))
+    else journeys.first()
+}
+
+// The game's last position and those expected to follow it. The other crew is taken to play as the
+// concierge does.
+fn forecast(positions: [Game], crew: Crew, skill: Skill, seed: Int) -> List<Game> {
+  var line: List<Game> = positions
+  for _ in 0..turns_ahead {
+    game = line.last() else break
+    move = opponent.choose(game, if game.turn == crew { skill } else { :concierge }, line, seed)
+    line.push(game.after(move else break))
+  }
+
+  line[max(positions.size - 1, 0)..]
+}
+
+// The journeys of a crew's guests that end on the roof during this line of play, earliest first.
+fn completed_journeys(line: [Game], crew: Crew) -> List<Journey> {
+  var journeys = List<Journey>()
+  for turn in 1..line.size {
+    for car in cars {
+      if line[turn].floor(car) != roof { continue }
+      for guest in line[turn - 1].cabins[car].guests() {
+        if guest.crew == crew { journeys.push(follow(guest, line[..turn + 1])) }
+      }
+    }
+  }
+
+  journeys
+}
+
+fn follow(guest: Guest, line: [Game]) -> Journey {
+  var legs = List<Leg>()
+  for turn in 1..line.size {
+    if leg_between(line[turn - 1], line[turn], guest) is some(leg) { extend(edit legs, leg) }
+  }
+
+  Journey { guest, legs }
+}
+
+fn leg_between(before: Game, after: Game, guest: Guest) -> Leg? {
+  car = try before.car_with(guest)
+  (floor, cable) = (before.floor(car), after.rigging.cable_of(car))
+  if after.floor(car) != floor { return :ride(car, floor, after.floor(car), before.turn) }
+  if cable != before.rigging.cable_of(car) { return :rehang(car, cable) }
+  next_car = try after.car_with(guest)
+  if next_car == car { none } else { :cross(car, next_car, floor) }
+}
+
+// Several drives by one crew in one direction make a single leg.
+fn extend(edit legs: List<Leg>, leg: Leg) {
+  if leg is :ride(car, middle, to, driver)
+      and legs.last() is some(:ride(_, from, _, last_driver))
+      and driver == last_driver
+      and (middle > from) == (to > middle) {
+    legs[legs.size - 1] = :ride(car, from, to, driver)
+  } else {
+    legs.push(leg)
+  }
+}

@@ -1,0 +1,62 @@
+import ./game { Move }
+import ./helpers { played, wandered }
+import ./hotel { Hotel }
+
+fn line_of(moves: [Move]) -> List<Game> {
+  List.filled_by(moves.size + 1, turn => played(moves[..turn]))
+}
+
+test "a stowaway's journey borrows the rival's climb" {
+  line = line_of([
+    :drive(:rose, 2), :drive(:iris, -2), :drive(:pearl, 1), :transfer(4, 1),
+    :drive(:rose, 1), :drive(:iris, 1), :drive(:rose, 1),
+  ])
+  [journey] = completed_journeys(line, :jade) else panic("one of Jade's guests should arrive")
+  expect journey.guest == Guest { crew: :jade, number: 1 }
+  expect journey.legs == [:ride(4, 0, 4, :jade), :cross(4, 1, 4), :ride(1, 4, 8, :gold)]
+  expect journey.legs.map(leg => journey.borrows(leg)) == [false, false, true]
+}
+
+test "a journey shows a change of cable, and being sent down isn't borrowing" {
+  line = line_of([
+    :drive(:rose, 1), :drive(:pearl, -2), :reconnect(0, 1), :drive(:iris, -1),
+    :drive(:rose, 2), :drive(:iris, 1), :drive(:rose, 1),
+  ])
+  [journey] = completed_journeys(line, :gold) else panic("one of Gold's guests should arrive")
+  expect journey.legs == [:ride(0, 4, 2, :jade), :rehang(0, :rose), :ride(0, 2, 8, :gold)]
+  expect not journey.legs.any(leg => journey.borrows(leg))
+}
+
+test "a plan runs without a gap from where its guest is to the roof" (hotel: Hotel, picks: [u8]) {
+  game = wandered(hotel, picks)
+  journey = plan([game], :jade, :concierge, 1) else return
+  var car = game.car_with(journey.guest)
+  var floor = if car is some(first) { game.floor(first) } else { lobby }
+  for leg in journey.legs {
+    (from, to) = match leg {
+      :ride(ridden, low, high, _) => ((ridden, low), (ridden, high))
+      :cross(left, entered, level) => ((left, level), (entered, level))
+      :rehang(hung, _) => ((hung, floor), (hung, floor))
+    }
+
+    expect from == (car else from.0, floor)
+    if from.0 != to.0 { expect hotel.has_bridge(floor, from.0, to.0) }
+    (car, floor) = (to.0, to.1)
+  }
+
+  expect floor == roof and journey.guest.crew == :jade
+}
+
+test "the page finds journeys that borrow moves in real play" {
+  var positions: List<Game> = [played([])], borrowed = 0
+  while positions.last() is some(game)
+      and opponent.choose(game, :concierge, positions, 1) is some(move) {
+    if plan(positions, :jade, :concierge, 1) is some(journey) {
+      borrowed += journey.legs.count(leg => journey.borrows(leg))
+    }
+
+    positions.push(game.after(move))
+  }
+
+  expect borrowed > 0
+}
