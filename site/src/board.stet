@@ -1,0 +1,26 @@
+// The picture of the hotel.
+import ./building { Crew, cars }
+import ./game { Game }
+import ./layout
+import ./machinery { Cab, Rope, Winch }
+import ./people { Person }
+import ./pose { Pose }
+import ./rigging { Cable }
+import ./scenery { Scenery }
+
+pub view Board(game: Game, pose: Pose) {
+  <svg class="board" viewBox="0 0 {layout.width} {layout.height}" role="img" aria-label="The hotel">
+    <Scenery hotel={game.hotel}/>
+    for cable in Cable.all {
+      (gold_hook, jade_hook) = pose.hooks[Int(cable)]
+      <Rope cable={cable} gold_hook={gold_hook} jade_hook={jade_hook}/>
+      <Winch
+        cable={cable}
+        gold_hook={gold_hook}
+        holder={Crew.all.first_where(crew => game.holds(crew, cable))}
+      />
+    }
+    for car in cars { <Cab car={car} floor={pose.floors[car]}/> }
+    for figure in pose.figures { <Person figure={figure}/> }
+  </svg>
+}

@@ -1,0 +1,44 @@
+// Reads the picture back from the page, in floors and shafts.
+import test_tabs { BrowserTab, css }
+
+fn number(text: Str) -> F64 { text.to_float() else panic("{text} isn't a number") }
+
+// Reads a transform of the form "translate(X Y)".
+fn translation(transform: Str) -> (F64, F64) {
+  (x, y) = transform.replace("translate(", "").replace(")", "").cut(' ')
+  (number(x), number(y else ""))
+}
+
+fn floor_at(y: F64) -> F64 { (712.0 - y) / 60.0 }
+
+pub fn car_floors(tab: BrowserTab) -> List<F64> {
+  List.filled_by(
+    6,
+    car => floor_at(translation(tab.attribute(css("#car-{car}"), "transform") else "").1),
+  )
+}
+
+pub fn cable_corners(tab: BrowserTab, cable: Str) -> List<(F64, F64)> {
+  points = tab.attribute(css(".rope.{cable} .strand"), "points") else ""
+  points.split(' ').list().map(point => translation(point.replace(",", " ")))
+}
+
+// The shafts that a cable's ends hang in, such as "AF".
+pub fn cable_ends(tab: BrowserTab, cable: Str) -> Text {
+  corners = cable_corners(tab, cable)
+  shaft_at(corners[0].0) + shaft_at(corners[corners.size - 1].0)
+}
+
+fn shaft_at(x: F64) -> Text {
+  shafts = [("A", 74.0), ("B", 162.0), ("C", 250.0), ("D", 530.0), ("E", 618.0), ("F", 706.0)]
+  shafts.first_where(shaft => (shaft.1 - x).abs() < 30.0)?.0 else "-"
+}
+
+// Where each of a crew's guests stands, such as "B4". The lobby is "-0", and the terrace is "-8".
+pub fn guest_places(tab: BrowserTab, crew: Str) -> List<Text> {
+  List.filled_by(tab.count(css(".guest.{crew}")), index => {
+    target = css(".guest:nth-child({index + 1} of .guest.{crew})")
+    (x, y) = translation(tab.attribute(target, "transform") else "")
+    "{shaft_at(x)}{floor_at(y).to_fixed(0)}"
+  })
+}

@@ -1,0 +1,67 @@
+// One frame of the picture: where every car, cable and guest is, even partway through a move.
+import ./building { Car, Crew, cars, lobby, owner, roof }
+import ./cabin { Guest }
+import ./game { Game }
+import ./layout { Point, floor_y, shaft_x }
+import ./rigging { Cable }
+
+const queue_length = 3
+const seat_offset = 13.0
+
+pub data Figure { key guest: Guest, feet: Point }
+
+// `hooks` has the place where each cable meets Gold's car, and where it meets Jade's.
+pub data Pose { floors: List<F64>, hooks: List<(Point, Point)>, figures: List<Figure> }
+
+pub fn at_rest(game: Game) -> Pose { wound(game, :pearl, 0.0) }
+
+// The hotel with one winch turned by any part of a drive, before anyone gets in or out.
+pub fn wound(game: Game, cable: Cable, notches: F64) -> Pose {
+  floors = cars.map(car => {
+    climb = if game.rigging.cable_of(car) == cable { cable.climb_per_notch(owner(car)) } else { 0 }
+    F64(game.floor(car)) + notches * F64(climb)
+  })
+
+  Pose {
+    floors,
+    hooks: game.rigging.pairs.map(pair => (hook(pair.gold, floors), hook(pair.jade, floors))),
+    figures: Crew.all.flat_map(crew => figures_of(game, crew, floors)),
+  }
+}
+
+fn hook(car: Car, floors: [F64]) -> Point {
+  Point { x: shaft_x(car), y: floor_y(floors[car]) - layout.car_height }
+}
+
+fn figures_of(game: Game, crew: Crew, floors: [F64]) -> List<Figure> {
+  boarded = game.guests_boarded(crew)
+  var figures = List<Figure>(), on_roof = 0
+  for number in 0..boarded + queue_length {
+    guest = Guest { crew, number }
+    if number >= boarded {
+      figures.push(Figure {
+        guest,
+        feet: in_atrium(crew, lobby, queue_length - (number - boarded)),
+      })
+    } else if game.car_with(guest) is some(car) {
+      offset = if game.cabins[car].left == guest { -seat_offset } else { seat_offset }
+      figures.push(Figure {
+        guest,
+        feet: Point { x: shaft_x(car) + offset, y: floor_y(floors[car]) },
+      })
+    } else {
+      figures.push(Figure { guest, feet: in_atrium(crew, roof, on_roof) })
+      on_roof += 1
+    }
+  }
+
+  figures
+}
+
+// A place to stand on a crew's side of the lobby or the terrace, counted from the middle.
+pub fn in_atrium(crew: Crew, floor: Int, place: Int) -> Point {
+  Point {
+    x: layout.middle + layout.side(crew) * (18.0 + 23.0 * F64(place)),
+    y: floor_y(F64(floor)),
+  }
+}
