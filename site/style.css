@@ -12,7 +12,7 @@
   --popover: #161c42;
   --muted-foreground: #aeb9dc;
   --night: #0a0e24;
-  --pane: #ffffff0d;
+  --pane: #0d1232b8;
   --edge: #a9c7ff2b;
 }
 
@@ -52,6 +52,19 @@ main {
 }
 
 h1 { margin: 0; color: #f3dcb2; font-size: 1.75rem; font-weight: 400; letter-spacing: 0 }
+
+h2 {
+  margin: 0;
+  color: var(--muted-foreground);
+  font: 600 0.72rem var(--font-sans);
+  letter-spacing: 0.12em;
+  text-transform: uppercase;
+}
+
+/* It has room for two lines of news, so that the buttons under it keep still. */
+.news { flex: none; min-height: 4.4rem; padding-inline: 0.25rem }
+.news strong { font: 1.25rem var(--font-heading) }
+.news p { margin: 0.15rem 0 0; color: var(--muted-foreground); line-height: 1.35 }
 
 @media (max-width: 860px) {
   main { grid-template-columns: minmax(0, 40rem); align-content: start; height: auto; padding: 0.5rem }

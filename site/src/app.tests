@@ -12,3 +12,45 @@ test "the hotel is drawn as the game begins" {
   expect guest_places(tab, "jade") == ["F4", "E0", "-0", "-0", "-0"]
   expect tab.count(css(".skybridge")) == 3
 }
+
+test "a drive moves both cars, and its winch is then held" {
+  tab = open_tab("/")
+  tab.click("Drive B to floor 4")
+  expect car_floors(tab) == [4.0, 4.0, 8.0, 6.0, 0.0, 4.0]
+  expect guest_places(tab, "gold")[1] == "B4"
+  expect tab.texts(css(".news p")) == ["B climbs to floor 4, and D sinks to floor 6."]
+  expect tab.texts(css(".winch.rose .holder")) == ["Gold holds"]
+  expect tab.texts(css(".drives.rose small")) == ["Gold holds this winch"]
+}
+
+test "the buttons offer just the floors that each car can reach" {
+  tab = open_tab("/")
+  expect tab.texts(css(".drives span")) == ["even, with F", "fast, with D", "slow, with E"]
+  expect tab.texts(css(".drives.pearl button")) == ["2", "3", "5", "6"]
+  expect tab.texts(css(".drives.rose button")) == ["2", "4"]
+  expect tab.texts(css(".drives.iris button")) == ["6", "7"]
+  expect tab.texts(css(".choices button")) == ["A F"]
+}
+
+test "a transfer moves a guest, and a reconnection moves two cables" {
+  tab = open_tab("/")
+  tab.click("Drive B to floor 4")
+  tab.click("Transfer from F to B")
+  expect guest_places(tab, "jade")[0] == "B4"
+  expect tab.texts(css(".news p")) == ["A Jade guest crosses from F to B on floor 4."]
+  tab.click("Reconnect A and B")
+  expect ["pearl", "rose", "iris"].map(cable => cable_ends(tab, cable)) == ["BF", "AD", "CE"]
+  expect tab.texts(css(".news p")) == ["A takes the Rose cable, and B takes the Pearl cable."]
+}
+
+test "guests who reach the roof are counted for their own crews" {
+  tab = open_tab("/")
+  for move in ["Drive B to floor 4", "Transfer from F to B", "Drive B to the roof"] {
+    tab.click(move)
+  }
+
+  expect guest_places(tab, "gold")[1] == "-8" and guest_places(tab, "jade")[0] == "-8"
+  expect tab.count(css(".gold .lit")) == 1 and tab.count(css(".jade .lit")) == 1
+  expect tab.texts(css(".news p"))
+    == ["B climbs to the roof, and D sinks to floor 4. A Gold guest arrives. A Jade guest arrives."]
+}

@@ -1,6 +1,7 @@
 // What the page says about the game.
-import ./building { Car, lobby, roof }
-import ./rigging { Cable }
+import ./building { Car, Crew, lobby, owner, roof }
+import ./game { Game, Move }
+import ./rigging { Cable, Rigging }
 
 const letters = ["A", "B", "C", "D", "E", "F"]
 
@@ -13,3 +14,64 @@ pub fn floor_mark(floor: Int) -> Text {
 
 // How far Gold's car moves against how far Jade's does.
 pub fn ratio(cable: Cable) -> Text { "{cable.jade_strands}:{cable.gold_strands}" }
+
+pub fn place(floor: Int) -> Text {
+  if floor == lobby { "the lobby" } else if floor == roof { "the roof" } else { "floor {floor}" }
+}
+
+// A move as something to do, for a button.
+pub fn command(game: Game, move: Move) -> Text {
+  match move {
+    :drive(cable, notches) => {
+      car = game.rigging.car_on(cable, game.turn)
+      "Drive {letter(car)} to {place(game.rigging.stop(cable, notches, game.turn))}"
+    }
+    :transfer(from, to) => "Transfer from {letter(from)} to {letter(to)}"
+    :reconnect(first, second) => "Reconnect {letter(first)} and {letter(second)}"
+  }
+}
+
+// All that a move does, in a sentence or two.
+pub fn outcome(game: Game, move: Move) -> Text {
+  after = game.after(move)
+  match move {
+    :drive(cable, _) => {
+      (own, linked) =
+        (game.rigging.car_on(cable, game.turn), game.rigging.car_on(cable, game.turn.rival()))
+      "{travel(game, after, own)}, and {travel(game, after, linked)}.{doors(game, after)}"
+    }
+    :transfer(from, to) => "A {game.turn.title} guest crosses from {letter(from)} to {letter(to)} on {place(game.floor(from))}."
+    :reconnect(first, second) => "{hanging(after, first)}, and {hanging(after, second)}."
+  }
+}
+
+fn travel(before: Game, after: Game, car: Car) -> Text {
+  verb = if after.floor(car) > before.floor(car) { "climbs" } else { "sinks" }
+  "{letter(car)} {verb} to {place(after.floor(car))}"
+}
+
+fn hanging(game: Game, car: Car) -> Text {
+  "{letter(car)} takes the {game.rigging.cable_of(car).title} cable"
+}
+
+// Who gets out at the roof, and who gets in at the lobby.
+fn doors(before: Game, after: Game) -> Text {
+  var text = ""
+  for crew in Crew.all {
+    arrivals = after.score(crew) - before.score(crew)
+    if arrivals == 1 { text += " A {crew.title} guest arrives." }
+    if arrivals == 2 { text += " Two {crew.title} guests arrive." }
+    if after.guests_boarded(crew) > before.guests_boarded(crew) {
+      text += " A {crew.title} guest boards."
+    }
+  }
+
+  text
+}
+
+// How a car moves in comparison with its counterweight.
+pub fn gearing(rigging: Rigging, car: Car) -> Text {
+  cable = rigging.cable_of(car)
+  if cable.gold_strands == cable.jade_strands { return "even" }
+  if cable.strands(owner(car)) == 1 { "fast" } else { "slow" }
+}

@@ -1,0 +1,30 @@
+.controls {
+  display: grid;
+  grid-template-columns: auto 1fr;
+  gap: 0.4rem 0.75rem;
+  align-items: center;
+  padding: 0.75rem;
+  border: 1px solid var(--edge);
+  border-radius: var(--radius);
+  background: var(--pane);
+  outline: none;
+}
+
+h2:first-child, h2:first-child + div { grid-column: 1 / -1 }
+.drives, .choices { display: flex; gap: 0.3rem; align-items: center; min-height: 2.5rem }
+.choices { flex-wrap: wrap; justify-content: end; text-align: end }
+.drives b { width: 1.25rem; color: var(--crew); font-size: 1.2rem }
+.drives span { margin-inline-end: auto; color: var(--cable); white-space: nowrap }
+small { color: var(--muted-foreground); line-height: 1.25 }
+
+button {
+  gap: 0.1rem;
+  min-width: 2.9rem;
+  padding-inline: 0.45rem;
+  border-color: color-mix(in srgb, var(--crew) 55%, transparent);
+  background: transparent;
+  color: var(--crew);
+  font-weight: 700;
+}
+
+button:enabled:hover { background: var(--crew); color: var(--night) }
