@@ -1,13 +1,13 @@
 import ./board { Board }
 import ./controls { Controls }
-import ./pose
 import ./scores { Scores }
 import ./session
+import ./stage
 import ./words
 
 view Page() {
   <main>
-    <div class="stage"><Board game={session.game} pose={pose.at_rest(session.game)}/></div>
+    <div class="stage"><Board game={session.game} pose={stage.shown}/></div>
     <div class="panel">
       <h1>"Counterweights " <em>"in Glass"</em></h1>
       <Scores game={session.game}/>

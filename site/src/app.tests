@@ -1,5 +1,5 @@
-import test_tabs { css, open_tab }
-import ./drawing { cable_ends, car_floors, guest_places }
+import test_tabs { css, open_tab, wait }
+import ./page_helpers { cable_ends, car_floors, guest_places, hanging_length, play }
 
 with test_tabs
 
@@ -15,7 +15,7 @@ test "the hotel is drawn as the game begins" {
 
 test "a drive moves both cars, and its winch is then held" {
   tab = open_tab("/")
-  tab.click("Drive B to floor 4")
+  play(tab, "Drive B to floor 4")
   expect car_floors(tab) == [4.0, 4.0, 8.0, 6.0, 0.0, 4.0]
   expect guest_places(tab, "gold")[1] == "B4"
   expect tab.texts(css(".news p")) == ["B climbs to floor 4, and D sinks to floor 6."]
@@ -34,11 +34,11 @@ test "the buttons offer just the floors that each car can reach" {
 
 test "a transfer moves a guest, and a reconnection moves two cables" {
   tab = open_tab("/")
-  tab.click("Drive B to floor 4")
-  tab.click("Transfer from F to B")
+  play(tab, "Drive B to floor 4")
+  play(tab, "Transfer from F to B")
   expect guest_places(tab, "jade")[0] == "B4"
   expect tab.texts(css(".news p")) == ["A Jade guest crosses from F to B on floor 4."]
-  tab.click("Reconnect A and B")
+  play(tab, "Reconnect A and B")
   expect ["pearl", "rose", "iris"].map(cable => cable_ends(tab, cable)) == ["BF", "AD", "CE"]
   expect tab.texts(css(".news p")) == ["A takes the Rose cable, and B takes the Pearl cable."]
 }
@@ -46,11 +46,31 @@ test "a transfer moves a guest, and a reconnection moves two cables" {
 test "guests who reach the roof are counted for their own crews" {
   tab = open_tab("/")
   for move in ["Drive B to floor 4", "Transfer from F to B", "Drive B to the roof"] {
-    tab.click(move)
+    play(tab, move)
   }
 
   expect guest_places(tab, "gold")[1] == "-8" and guest_places(tab, "jade")[0] == "-8"
   expect tab.count(css(".gold .lit")) == 1 and tab.count(css(".jade .lit")) == 1
   expect tab.texts(css(".news p"))
     == ["B climbs to the roof, and D sinks to floor 4. A Gold guest arrives. A Jade guest arrives."]
+}
+
+test "a cable is drawn at one length all through a drive" {
+  tab = open_tab("/")
+  tab.click("Drive B to floor 4")
+  length = hanging_length(tab, "rose")
+  wait(400ms)
+  expect 0.5 < car_floors(tab)[1] < 3.5
+  for _ in 0..10 {
+    expect (hanging_length(tab, "rose") - length).abs() < 0.01
+    wait(70ms)
+  }
+}
+
+test "no move is offered while the cars are moving" {
+  tab = open_tab("/")
+  tab.click("Drive A to floor 6")
+  expect tab.count(css(".controls button")) == 0
+  wait(1s)
+  expect tab.is_visible("Drive E to floor 4")
 }

@@ -15,11 +15,11 @@ pub view Controls(game: Game) {
       }
     </div>
     <h2>"Transfer"</h2>
-    <Choices game={game} moves={game.moves().filter(move => move is :transfer(_, _))}>
+    <Choices game={game} moves={session.choices.filter(move => move is :transfer(_, _))}>
       "Needs a guest, and a car with room at the same bridge."
     </Choices>
     <h2>"Reconnect"</h2>
-    <Choices game={game} moves={game.moves().filter(move => move is :reconnect(_, _))}>
+    <Choices game={game} moves={session.choices.filter(move => move is :reconnect(_, _))}>
       "Needs two level cars in one wing."
     </Choices>
   </section>
@@ -40,7 +40,7 @@ view Drives(game: Game, car: Car) {
         notches => game.rigging.stop(@cable, notches, game.turn)
       ) {
         move = Move.drive(@cable, notches)
-        if not game.allows(move) { continue }
+        if not session.choices.has(move) { continue }
         stop = game.rigging.stop(@cable, notches, game.turn)
         <MoveButton game={game} move={move}>
           <Icon name={if stop > game.floor(car) { icons.chevron_up } else { icons.chevron_down }}/>
@@ -54,7 +54,7 @@ view Drives(game: Game, car: Car) {
 // The children say what's missing when there are no such moves.
 view Choices(game: Game, moves: List<Move>, children: view()) {
   <div class="choices">
-    if moves.is_empty() { <small>children()</small> }
+    if session.choices.size > 0 and moves.is_empty() { <small>children()</small> }
     for move in moves key move {
       <MoveButton game={game} move={move}>
         match move {

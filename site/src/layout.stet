@@ -21,6 +21,12 @@ pub const beam = 164.0
 
 pub data Point { x: F64, y: F64 }
 
+pub fn mix(from: F64, to: F64, share: F64) -> F64 { from + (to - from) * share }
+
+pub fn Point.toward(self, target: Point, share: F64) -> Point {
+  Point { x: mix(@x, target.x, share), y: mix(@y, target.y, share) }
+}
+
 // The height of the surface that people stand on. A moving car can be between floors.
 pub fn floor_y(floor: F64) -> F64 { ground - floor * floor_height }
 

@@ -1,7 +1,7 @@
 // One frame of the picture: where every car, cable and guest is, even partway through a move.
 import ./building { Car, Crew, cars, lobby, owner, roof }
 import ./cabin { Guest }
-import ./game { Game }
+import ./game { Game, Move }
 import ./layout { Point, floor_y, shaft_x }
 import ./rigging { Cable }
 
@@ -64,4 +64,38 @@ pub fn in_atrium(crew: Crew, floor: Int, place: Int) -> Point {
     x: layout.middle + layout.side(crew) * (18.0 + 23.0 * F64(place)),
     y: floor_y(F64(floor)),
   }
+}
+
+// A pose to move to, and how long to take over it.
+pub data Keyframe { pose: Pose, time: Duration }
+
+// In a drive the cars move first, and then the guests get in and out.
+pub fn keyframes(game: Game, move: Move) -> List<Keyframe> {
+  settled = Keyframe { pose: at_rest(game.after(move)), time: 750ms }
+  :drive(cable, notches) = move else return [settled]
+  [
+    Keyframe { pose: wound(game, cable, F64(notches)), time: 450ms + 200ms * notches.abs() },
+    settled,
+  ]
+}
+
+// The pose that's this share of the way to another. Both ends of a cable move evenly, so it stays
+// the same length on the way.
+pub fn Pose.toward(self, target: Pose, share: F64) -> Pose {
+  Pose {
+    floors: cars.map(car => layout.mix(@floors[car], target.floors[car], share)),
+    hooks: List.filled_by(@hooks.size, index => {
+      (from, to) = (@hooks[index], target.hooks[index])
+      (from.0.toward(to.0, share), from.1.toward(to.1, share))
+    }),
+    figures: target.figures.map(figure => {
+      Figure { ..figure, feet: @feet_of(figure.guest).toward(figure.feet, share) }
+    }),
+  }
+}
+
+// A guest who isn't in the picture yet comes in by the front door.
+fn Pose.feet_of(self, guest: Guest) -> Point {
+  @figures.first_where(figure => figure.guest == guest)?.feet
+    else Point { x: layout.middle, y: layout.ground }
 }

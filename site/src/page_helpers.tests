@@ -1,5 +1,11 @@
-// Reads the picture back from the page, in floors and shafts.
-import test_tabs { BrowserTab, css }
+// Helps page tests to make moves, and to read the picture back in floors and shafts.
+import test_tabs { BrowserTab, css, wait }
+
+// Presses a move's button, and waits until everything has come to rest.
+pub fn play(tab: BrowserTab, button: Str) {
+  tab.click(button)
+  wait(1700ms)
+}
 
 fn number(text: Str) -> F64 { text.to_float() else panic("{text} isn't a number") }
 
@@ -18,9 +24,17 @@ pub fn car_floors(tab: BrowserTab) -> List<F64> {
   )
 }
 
-pub fn cable_corners(tab: BrowserTab, cable: Str) -> List<(F64, F64)> {
+fn cable_corners(tab: BrowserTab, cable: Str) -> List<(F64, F64)> {
   points = tab.attribute(css(".rope.{cable} .strand"), "points") else ""
   points.split(' ').list().map(point => translation(point.replace(",", " ")))
+}
+
+// How much of a cable runs up and down.
+pub fn hanging_length(tab: BrowserTab, cable: Str) -> F64 {
+  corners = cable_corners(tab, cable)
+  var length = 0.0
+  for index in 1..corners.size { length += (corners[index].1 - corners[index - 1].1).abs() }
+  length
 }
 
 // The shafts that a cable's ends hang in, such as "AF".
