@@ -9,6 +9,7 @@
   --radius: 10px;
   --background: #0f1433;
   --card: #161c42;
+  --secondary: #272f5e;
   --popover: #161c42;
   --muted-foreground: #aeb9dc;
   --night: #0a0e24;
@@ -33,13 +34,14 @@ body {
 main {
   display: grid;
   grid-template-columns: minmax(0, 103dvh) 24rem;
+  grid-template-rows: auto minmax(0, 1fr);
   justify-content: center;
   column-gap: clamp(1rem, 3vw, 3rem);
   height: 100dvh;
   padding-inline: 1rem;
 }
 
-.stage { position: relative; align-self: end }
+.stage { position: relative; grid-area: 1 / 1 / 3; align-self: end }
 .board { display: block; width: 100%; user-select: none }
 
 .panel {
@@ -47,11 +49,13 @@ main {
   flex-direction: column;
   gap: 0.75rem;
   min-height: 0;
-  padding-block: 1rem;
+  padding-block: 0.75rem;
   overflow-y: auto;
 }
 
-h1 { margin: 0; color: #f3dcb2; font-size: 1.75rem; font-weight: 400; letter-spacing: 0 }
+.toolbar { display: flex; flex-wrap: wrap; justify-content: space-between }
+
+h1 { margin: 1rem 0 0; color: #f3dcb2; font-size: 1.75rem; font-weight: 400; letter-spacing: 0 }
 
 h2 {
   margin: 0;
@@ -61,11 +65,11 @@ h2 {
   text-transform: uppercase;
 }
 
-/* It has room for two lines of news, so that the buttons under it keep still. */
-.news { flex: none; min-height: 4.4rem; padding-inline: 0.25rem }
-.news strong { font: 1.25rem var(--font-heading) }
-.news p { margin: 0.15rem 0 0; color: var(--muted-foreground); line-height: 1.35 }
+dialog { width: min(36rem, 100vw - 1rem) }
+dialog h2 { color: #f3dcb2; font: 1.5rem var(--font-heading); letter-spacing: 0; text-transform: none }
 
-@media (max-width: 860px) {
-  main { grid-template-columns: minmax(0, 40rem); align-content: start; height: auto; padding: 0.5rem }
+@media (max-width: 700px), (max-aspect-ratio: 1) {
+  main { grid-template-columns: minmax(0, 46rem); align-content: start; height: auto; padding: 0.5rem }
+  h1 { margin: 0 0 0.25rem; font-size: 1.4rem; text-align: center }
+  .stage { grid-area: auto }
 }

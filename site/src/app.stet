@@ -1,31 +1,61 @@
+import icons { Icon }
+import widgets/shortcuts { Command }
 import ./board { Board }
 import ./controls { Controls }
+import ./new_game { NewGame }
+import ./news { News }
 import ./scores { Scores }
 import ./session
 import ./stage
-import ./words
+
+type Action = undo | new_game
+
+const commands: List<Command<Action>> = [
+  Command { id: :undo, label: "Undo", keys: "u" },
+  Command { id: :new_game, label: "New game", keys: "n" },
+]
+
+var is_setting_up = false
+
+fn perform(action: Action) {
+  match action {
+    :undo => session.undo()
+    :new_game => @is_setting_up = true
+  }
+}
 
 view Page() {
-  <main>
+  var keys = shortcuts.Listener()
+
+  <main on.keydown={if @keys.press(event, commands) is some(action) { perform(action) }}>
+    <h1>"Counterweights " <em>"in Glass"</em></h1>
     <div class="stage"><Board game={session.game} pose={stage.shown}/></div>
     <div class="panel">
-      <h1>"Counterweights " <em>"in Glass"</em></h1>
-      <Scores game={session.game}/>
-      <Status/>
+      <Scores race={session.race}/>
+      <News/>
       if session.game.winner() is none { <Controls game={session.game}/> }
+      <Toolbar/>
     </div>
+    if @is_setting_up {
+      <NewGame
+        current={session.race.setup}
+        on.start={
+          session.start(value)
+          @is_setting_up = false
+        }
+        on.close={@is_setting_up = false}
+      />
+    }
   </main>
 }
 
-view Status() {
-  <div class="news" role="status">
-    if session.game.winner() is some(winner) {
-      <strong>"{winner.title} wins"</strong>
-    } else {
-      <strong>"{session.game.turn.title}'s turn"</strong>
-    }
-    if session.race.turns.last() is some(turn) {
-      <p>{words.outcome(turn.before, turn.move)}</p>
-    }
+view Toolbar() {
+  <div class="toolbar">
+    <button class="ghost" disabled={not session.race.can_undo()} on.click={perform(:undo)}>
+      <Icon name={icons.undo_2}/>"Undo"
+    </button>
+    <button class="ghost" on.click={perform(:new_game)}>
+      <Icon name={icons.building_2}/>"New game"
+    </button>
   </div>
 }

@@ -1,5 +1,7 @@
 import test_tabs { css, open_tab, wait }
-import ./page_helpers { cable_ends, car_floors, guest_places, hanging_length, play }
+import ./page_helpers {
+  cable_ends, car_floors, guest_places, hanging_length, open_with_friend, make_move,
+}
 
 with test_tabs
 
@@ -14,8 +16,8 @@ test "the hotel is drawn as the game begins" {
 }
 
 test "a drive moves both cars, and its winch is then held" {
-  tab = open_tab("/")
-  play(tab, "Drive B to floor 4")
+  tab = open_with_friend()
+  make_move(tab, "Drive B to floor 4")
   expect car_floors(tab) == [4.0, 4.0, 8.0, 6.0, 0.0, 4.0]
   expect guest_places(tab, "gold")[1] == "B4"
   expect tab.texts(css(".news p")) == ["B climbs to floor 4, and D sinks to floor 6."]
@@ -24,7 +26,7 @@ test "a drive moves both cars, and its winch is then held" {
 }
 
 test "the buttons offer just the floors that each car can reach" {
-  tab = open_tab("/")
+  tab = open_with_friend()
   expect tab.texts(css(".drives span")) == ["even, with F", "fast, with D", "slow, with E"]
   expect tab.texts(css(".drives.pearl button")) == ["2", "3", "5", "6"]
   expect tab.texts(css(".drives.rose button")) == ["2", "4"]
@@ -33,20 +35,20 @@ test "the buttons offer just the floors that each car can reach" {
 }
 
 test "a transfer moves a guest, and a reconnection moves two cables" {
-  tab = open_tab("/")
-  play(tab, "Drive B to floor 4")
-  play(tab, "Transfer from F to B")
+  tab = open_with_friend()
+  make_move(tab, "Drive B to floor 4")
+  make_move(tab, "Transfer from F to B")
   expect guest_places(tab, "jade")[0] == "B4"
   expect tab.texts(css(".news p")) == ["A Jade guest crosses from F to B on floor 4."]
-  play(tab, "Reconnect A and B")
+  make_move(tab, "Reconnect A and B")
   expect ["pearl", "rose", "iris"].map(cable => cable_ends(tab, cable)) == ["BF", "AD", "CE"]
   expect tab.texts(css(".news p")) == ["A takes the Rose cable, and B takes the Pearl cable."]
 }
 
 test "guests who reach the roof are counted for their own crews" {
-  tab = open_tab("/")
+  tab = open_with_friend()
   for move in ["Drive B to floor 4", "Transfer from F to B", "Drive B to the roof"] {
-    play(tab, move)
+    make_move(tab, move)
   }
 
   expect guest_places(tab, "gold")[1] == "-8" and guest_places(tab, "jade")[0] == "-8"
@@ -56,7 +58,7 @@ test "guests who reach the roof are counted for their own crews" {
 }
 
 test "a cable is drawn at one length all through a drive" {
-  tab = open_tab("/")
+  tab = open_with_friend()
   tab.click("Drive B to floor 4")
   length = hanging_length(tab, "rose")
   wait(400ms)
@@ -68,7 +70,7 @@ test "a cable is drawn at one length all through a drive" {
 }
 
 test "no move is offered while the cars are moving" {
-  tab = open_tab("/")
+  tab = open_with_friend()
   tab.click("Drive A to floor 6")
   expect tab.count(css(".controls button")) == 0
   wait(1s)

@@ -21,10 +21,10 @@ button {
   gap: 0.1rem;
   min-width: 2.9rem;
   padding-inline: 0.45rem;
-  border-color: color-mix(in srgb, var(--crew) 55%, transparent);
+  border: 1px solid color-mix(in srgb, var(--crew) 55%, transparent);
   background: transparent;
   color: var(--crew);
   font-weight: 700;
 }
 
-button:enabled:hover { background: var(--crew); color: var(--night) }
+button:hover { background: var(--crew); color: var(--night) }

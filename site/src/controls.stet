@@ -1,17 +1,19 @@
 // A button for every move that can be made.
 import icons { Icon }
-import ./building { Car, cars, owner }
+import ./building { Car, Crew, cars, owner }
 import ./game { Game, Move }
 import ./rigging { every_drive }
 import ./session
 import ./words
 
 pub view Controls(game: Game) {
-  <section class="controls {game.turn.name}" aria-label="Moves" tabindex="-1">
+  live crew: Crew = if session.is_pages_turn { :gold } else { game.turn }
+
+  <section class="controls {@crew.name}" aria-label="Moves" tabindex="-1">
     <h2>"Drive"</h2>
     <div>
       for car in cars {
-        if owner(car) == game.turn { <Drives game={game} car={car}/> }
+        if owner(car) == @crew { <Drives game={game} car={car}/> }
       }
     </div>
     <h2>"Transfer"</h2>
@@ -27,13 +29,14 @@ pub view Controls(game: Game) {
 
 view Drives(game: Game, car: Car) {
   live cable = game.rigging.cable_of(car)
+  live rival = owner(car).rival()
   live linked = words.letter(game.rigging.counterweight(car))
 
   <div class="drives {@cable.name}">
     <b>{words.letter(car)}</b>
     <span>"{words.gearing(game.rigging, car)}, with {@linked}"</span>
-    if game.holds(game.turn.rival(), @cable) {
-      <small>"{game.turn.rival().title} holds this winch"</small>
+    if game.holds(@rival, @cable) {
+      <small>"{@rival.title} holds this winch"</small>
     } else {
       // The lowest stop comes first, whichever way the winch turns to get there.
       for notches in every_drive.sorted_by(

@@ -8,7 +8,7 @@ pub data Bridge { floor: Floor, west: Car, east: Car }
 
 pub table Hotel | title: Str      | blurb: Str {
   meridian      | "The Meridian"  | "Slow cars work the top half, so a trip down can lift a rival to the roof."
-  belvedere     | "The Belvedere" | "Slow cars work the middle floors, where the bridges are short."
+  belvedere     | "The Belvedere" | "Slow cars work the middle floors, and most bridges are short."
   orangery      | "The Orangery"  | "Slow cars reach the lobby, but their guests must change to go higher."
 }
 

@@ -1,10 +1,28 @@
 // Helps page tests to make moves, and to read the picture back in floors and shafts.
-import test_tabs { BrowserTab, css, wait }
+import test_tabs { BrowserTab, css, open_tab, wait }
+
+// Starts a new game, after picking these choices in its dialog.
+pub fn start_game(tab: BrowserTab, choices: [Str]) {
+  tab.click("New game")
+  for choice in choices { tab.click(choice) }
+  tab.click("Start")
+}
+
+pub fn open_with_friend() -> BrowserTab {
+  tab = open_tab("/")
+  start_game(tab, ["A friend"])
+  tab
+}
 
 // Presses a move's button, and waits until everything has come to rest.
-pub fn play(tab: BrowserTab, button: Str) {
+pub fn make_move(tab: BrowserTab, button: Str) {
   tab.click(button)
   wait(1700ms)
+}
+
+pub fn play_and_wait_for_reply(tab: BrowserTab, button: Str) {
+  tab.click(button)
+  wait(4s)
 }
 
 fn number(text: Str) -> F64 { text.to_float() else panic("{text} isn't a number") }

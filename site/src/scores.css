@@ -14,6 +14,7 @@
 }
 
 .active { border-color: var(--crew); box-shadow: 0 0 1rem -0.35rem var(--crew) }
+small { display: block; color: var(--muted-foreground) }
 .lamps { display: flex; gap: 0.2rem }
 
 .lamp {

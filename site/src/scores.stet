@@ -1,16 +1,23 @@
 // How near each crew is to winning.
 import icons { Icon }
 import ./building { Crew }
-import ./game { Game, guests_to_win }
+import ./game { guests_to_win }
+import ./race { Race }
 
-pub view Scores(game: Game) {
+pub view Scores(race: Race) {
+  live game = race.game
+
   <div class="scores">
     for crew in Crew.all {
-      <div class="score {crew.name}" class.active={(game.winner() else game.turn) == crew}>
-        <b>{crew.title}</b>
-        <span class="lamps" role="img" aria-label="{crew.title} has {game.score(crew)} on the roof">
+      <div class="score {crew.name}" class.active={(@game.winner() else @game.turn) == crew}>
+        <div><b>{crew.title}</b><small>{player(race, crew)}</small></div>
+        <span
+          class="lamps"
+          role="img"
+          aria-label="{crew.title} has {@game.score(crew)} on the roof"
+        >
           for lamp in 0..guests_to_win {
-            <span class="lamp" class.lit={lamp < game.score(crew)}>
+            <span class="lamp" class.lit={lamp < @game.score(crew)}>
               <Icon name={icons.user_round}/>
             </span>
           }
@@ -18,4 +25,9 @@ pub view Scores(game: Game) {
       </div>
     }
   </div>
+}
+
+fn player(race: Race, crew: Crew) -> Text {
+  skill = race.setup.skill else return if crew == :gold { "West wing" } else { "East wing" }
+  if race.is_person(crew) { "You" } else { skill.title }
 }

@@ -1,15 +1,26 @@
-// The race that's on the screen, and what people can do to it.
+// The race that's on the screen, and what people and the page do to it.
 import ./game { Move }
-import ./pose
+import ./pose { Keyframe }
 import ./race { Race, Setup }
 import ./stage
 
-pub var race = Race(Setup {})
+// The page could answer at once, but then its move would run into yours.
+const pause_before_reply = 450ms
+
+pub var race = new_race(Setup {})
 
 pub live game = @race.game
+pub live is_pages_turn = @game.winner() is none and not @race.is_person(@game.turn)
 
 // The moves that are on offer to whoever is at the screen.
-pub live choices: List<Move> = if stage.is_moving { [] } else { @game.moves() }
+pub live choices: List<Move> = if stage.is_moving or @is_pages_turn { [] } else { @game.moves() }
+
+fn new_race(setup: Setup) -> Race { Race(setup, Random.below(1_000_000)) }
+
+pub fn start(setup: Setup) {
+  @race = new_race(setup)
+  stage.jump_to(pose.at_rest(@game))
+}
 
 pub fn play(move: Move) {
   if @choices.has(move) { make(move) }
@@ -18,4 +29,18 @@ pub fn play(move: Move) {
 fn make(move: Move) {
   before = copy @game
   if @race.play(move) { stage.show(pose.keyframes(before, move)) }
+}
+
+pub fn undo() {
+  @race.undo()
+  stage.show([Keyframe { pose: pose.at_rest(@game), time: 400ms }])
+}
+
+task reply {
+  run while @is_pages_turn and not stage.is_moving
+  restart on @race.seed
+
+  await sleep(pause_before_reply)
+  skill = @race.setup.skill else return
+  make(@race.best_move(skill) else return)
 }

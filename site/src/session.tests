@@ -1,0 +1,72 @@
+import test_tabs { css, open_tab, wait }
+import ./page_helpers {
+  car_floors, open_with_friend, make_move, play_and_wait_for_reply, start_game,
+}
+
+with test_tabs
+
+test "the page answers a move, and offers nothing until it has" {
+  tab = open_tab("/")
+  tab.click("Drive B to floor 4")
+  wait(1s)
+  expect tab.is_visible("The concierge is thinking…") and tab.count(css(".controls button")) == 0
+  wait(3s)
+  expect tab.is_visible("Your turn") and tab.count(css(".controls button")) > 0
+}
+
+test "the page can go first" {
+  tab = open_tab("/")
+  start_game(tab, ["Manager", "Jade first"])
+  expect tab.is_visible("The manager is thinking…")
+  wait(3s)
+  expect tab.is_visible("Your turn") and tab.is_disabled("Undo")
+}
+
+test "Undo takes back your move and the page's reply" {
+  tab = open_tab("/")
+  expect tab.is_disabled("Undo")
+  play_and_wait_for_reply(tab, "Drive B to floor 4")
+  tab.click("Undo")
+  wait(3s)
+  expect car_floors(tab) == [4.0, 0.0, 8.0, 8.0, 0.0, 4.0]
+  expect tab.is_visible("Your turn") and tab.is_disabled("Undo")
+}
+
+test "Undo at any moment of a turn leaves no move or reply behind" {
+  tab = open_tab("/")
+  for delay in [100ms, 1s, 1500ms] {
+    tab.click("Drive B to floor 4")
+    wait(delay)
+    tab.press("u")
+    wait(3s)
+    expect car_floors(tab) == [4.0, 0.0, 8.0, 8.0, 0.0, 4.0] and tab.is_visible("Your turn")
+  }
+}
+
+test "with a friend, Undo takes back one move" {
+  tab = open_with_friend()
+  make_move(tab, "Drive B to floor 4")
+  make_move(tab, "Drive E to floor 2")
+  tab.click("Undo")
+  wait(1s)
+  expect car_floors(tab) == [4.0, 4.0, 8.0, 6.0, 0.0, 4.0] and tab.is_visible("Jade's turn")
+}
+
+test "a new game cuts off a move, and has its own hotel's cars and bridges" {
+  tab = open_tab("/")
+  tab.click("Drive B to floor 4")
+  start_game(tab, ["The Belvedere"])
+  wait(3s)
+  expect car_floors(tab) == [4.0, 0.0, 6.0, 6.0, 0.0, 4.0] and tab.is_visible("Your turn")
+  expect tab.count(css(".skybridge")) == 5 and tab.count(css(".holder")) == 0
+}
+
+test "a setup that's canceled changes nothing, and is forgotten" {
+  tab = open_tab("/")
+  tab.click("New game")
+  tab.click("The Orangery")
+  tab.click("Cancel")
+  expect tab.texts(css(".hotel-name")) == ["The Meridian"]
+  tab.press("n")
+  expect tab.is_checked("The Meridian")
+}
