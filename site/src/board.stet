@@ -1,12 +1,15 @@
 // The picture of the hotel.
 import ./building { Crew, cars }
 import ./game { Game }
+import ./ghosts { Ghosts }
 import ./layout
 import ./machinery { Cab, Rope, Winch }
+import ./marks { Marks }
 import ./people { Person }
 import ./pose { Pose }
 import ./rigging { Cable }
 import ./scenery { Scenery }
+import ./session
 
 pub view Board(game: Game, pose: Pose) {
   <svg class="board" viewBox="0 0 {layout.width} {layout.height}" role="img" aria-label="The hotel">
@@ -22,5 +25,7 @@ pub view Board(game: Game, pose: Pose) {
     }
     for car in cars { <Cab car={car} floor={pose.floors[car]}/> }
     for figure in pose.figures { <Person figure={figure}/> }
+    if session.aimed is some(move) { <Ghosts game={game} move={move}/> }
+    <Marks game={game} moves={session.choices}/>
   </svg>
 }

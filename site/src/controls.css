@@ -27,4 +27,4 @@ button {
   font-weight: 700;
 }
 
-button:hover { background: var(--crew); color: var(--night) }
+button.aimed { background: var(--crew); color: var(--night) }

@@ -75,5 +75,15 @@ view Choices(game: Game, moves: List<Move>, children: view()) {
 }
 
 view MoveButton(game: Game, move: Move, children: view()) {
-  <button aria-label={words.command(game, move)} on.click={session.play(move)}>children()</button>
+  <button
+    aria-label={words.command(game, move)}
+    class.aimed={session.aimed == move}
+    on.pointerenter={session.aim(move)}
+    on.pointerleave={session.aim(none)}
+    on.focus={session.aim(move)}
+    on.blur={session.aim(none)}
+    on.click={session.play(move)}
+  >
+    children()
+  </button>
 }

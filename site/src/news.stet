@@ -6,7 +6,9 @@ import ./words
 pub view News() {
   <div class="news" role="status">
     <strong>{headline(session.race)}</strong>
-    if session.race.turns.last() is some(turn) {
+    if session.aimed is some(move) {
+      <p class="preview">"If you do: {words.outcome(session.game, move)}"</p>
+    } else if session.race.turns.last() is some(turn) {
       <p>{words.outcome(turn.before, turn.move)}</p>
     } else {
       <p>"Bring three guests to the roof. Every climb sends a rival car down."</p>

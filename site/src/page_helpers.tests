@@ -66,11 +66,17 @@ fn shaft_at(x: F64) -> Text {
   shafts.first_where(shaft => (shaft.1 - x).abs() < 30.0)?.0 else "-"
 }
 
-// Where each of a crew's guests stands, such as "B4". The lobby is "-0", and the terrace is "-8".
-pub fn guest_places(tab: BrowserTab, crew: Str) -> List<Text> {
-  List.filled_by(tab.count(css(".guest.{crew}")), index => {
-    target = css(".guest:nth-child({index + 1} of .guest.{crew})")
+// The shaft and floor of each sibling that matches, or of a part of it, such as "B4". The atrium's
+// shaft is "-".
+pub fn places(tab: BrowserTab, selector: Str, part: Str = "") -> List<Text> {
+  List.filled_by(tab.count(css(selector)), index => {
+    target = css(":nth-child({index + 1} of {selector}) {part}")
     (x, y) = translation(tab.attribute(target, "transform") else "")
-    "{shaft_at(x)}{floor_at(y).to_fixed(0)}"
+    "{shaft_at(x)}{floor_at(y).floor().to_fixed(0)}"
   })
 }
+
+pub fn guest_places(tab: BrowserTab, crew: Str) -> List<Text> { places(tab, ".guest.{crew}") }
+
+// A move's mark in the picture.
+pub fn mark(move: Str) -> Text { css("[data-move='{move}']") }

@@ -15,10 +15,16 @@ pub live is_pages_turn = @game.winner() is none and not @race.is_person(@game.tu
 // The moves that are on offer to whoever is at the screen.
 pub live choices: List<Move> = if stage.is_moving or @is_pages_turn { [] } else { @game.moves() }
 
+// The move that the pointer or the focus is on.
+pub var aimed: Move? = none
+
+pub fn aim(move: Move?) { @aimed = @choices.first_where(choice => choice == move) }
+
 fn new_race(setup: Setup) -> Race { Race(setup, Random.below(1_000_000)) }
 
 pub fn start(setup: Setup) {
   @race = new_race(setup)
+  @aimed = none
   stage.jump_to(pose.at_rest(@game))
 }
 
@@ -28,11 +34,13 @@ pub fn play(move: Move) {
 
 fn make(move: Move) {
   before = copy @game
+  @aimed = none
   if @race.play(move) { stage.show(pose.keyframes(before, move)) }
 }
 
 pub fn undo() {
   @race.undo()
+  @aimed = none
   stage.show([Keyframe { pose: pose.at_rest(@game), time: 400ms }])
 }
 
