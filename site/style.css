@@ -42,7 +42,7 @@ main {
 }
 
 .stage { position: relative; grid-area: 1 / 1 / 3; align-self: end }
-.board { display: block; width: 100%; user-select: none }
+.board { display: block; width: 100%; user-select: none; touch-action: pinch-zoom; -webkit-tap-highlight-color: transparent }
 
 .panel {
   display: flex;

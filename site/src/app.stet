@@ -2,17 +2,19 @@ import icons { Icon }
 import widgets/shortcuts { Command }
 import ./board { Board }
 import ./controls { Controls }
+import ./dragging
 import ./new_game { NewGame }
 import ./news { News }
 import ./scores { Scores }
 import ./session
 import ./stage
 
-type Action = undo | new_game
+type Action = undo | new_game | let_go
 
 const commands: List<Command<Action>> = [
   Command { id: :undo, label: "Undo", keys: "u" },
   Command { id: :new_game, label: "New game", keys: "n" },
+  Command { id: :let_go, label: "Let go of a car", keys: "escape" },
 ]
 
 var is_setting_up = false
@@ -20,6 +22,7 @@ var is_setting_up = false
 fn perform(action: Action) {
   match action {
     :undo => session.undo()
+    :let_go => dragging.cancel()
     :new_game => @is_setting_up = true
   }
 }

@@ -1,5 +1,6 @@
 // The picture of the hotel.
 import ./building { Crew, cars }
+import ./dragging
 import ./game { Game }
 import ./ghosts { Ghosts }
 import ./layout
@@ -12,7 +13,15 @@ import ./scenery { Scenery }
 import ./session
 
 pub view Board(game: Game, pose: Pose) {
-  <svg class="board" viewBox="0 0 {layout.width} {layout.height}" role="img" aria-label="The hotel">
+  <svg
+    class="board"
+    viewBox="0 0 {layout.width} {layout.height}"
+    role="img"
+    aria-label="The hotel"
+    on.pointermove={dragging.pull(event)}
+    on.pointerup={dragging.release(event)}
+    on.pointercancel={dragging.cancel()}
+  >
     <Scenery hotel={game.hotel}/>
     for cable in Cable.all {
       (gold_hook, jade_hook) = pose.hooks[Int(cable)]
@@ -23,9 +32,17 @@ pub view Board(game: Game, pose: Pose) {
         holder={Crew.all.first_where(crew => game.holds(crew, cable))}
       />
     }
-    for car in cars { <Cab car={car} floor={pose.floors[car]}/> }
+    for car in cars {
+      <Cab
+        car={car}
+        floor={pose.floors[car]}
+        is_draggable={dragging.can_drag(car)}
+        on.pointerdown={dragging.grab(car, event)}
+        on.pointermove={}
+      />
+    }
     for figure in pose.figures { <Person figure={figure}/> }
     if session.aimed is some(move) { <Ghosts game={game} move={move}/> }
-    <Marks game={game} moves={session.choices}/>
+    if not dragging.is_dragging { <Marks game={game} moves={session.choices}/> }
   </svg>
 }

@@ -14,3 +14,5 @@ polyline { fill: none; stroke-linejoin: round }
 .window { fill: #141a38; stroke: var(--crew); stroke-width: 2.5 }
 .light { fill: var(--crew); opacity: 0.16 }
 .trim { fill: var(--crew) }
+.draggable { cursor: grab }
+.draggable:active { cursor: grabbing }

@@ -77,13 +77,15 @@ pub view Winch(cable: Cable, gold_hook: Point, holder: Crew?) {
   </g>
 }
 
-pub view Cab(car: Car, floor: F64) {
+pub view Cab(car: Car, floor: F64, is_draggable: Bool, ...g) {
   live corner = -car_width / 2.0
 
   <g
     class="cab {owner(car).name}"
+    class.draggable={is_draggable}
     id="car-{car}"
     transform="translate({layout.shaft_x(car)} {layout.floor_y(floor)})"
+    ...
   >
     <rect class="window" x={@corner} y={-car_height} width={car_width} height={car_height} rx="6"/>
     <path class="light" d="M -7 -44 h 14 L 27 -2 H -27 Z"/>

@@ -40,6 +40,11 @@ fn make(move: Move) {
 
 pub fn undo() {
   @race.undo()
+  settle()
+}
+
+// Brings the picture back to the game as it stands.
+pub fn settle() {
   @aimed = none
   stage.show([Keyframe { pose: pose.at_rest(@game), time: 400ms }])
 }
