@@ -2,28 +2,29 @@
 
 @palette { color: #f7bd52; gray: cool }
 
-/* It's always night at the hotel. */
 :root {
-  color-scheme: dark;
   --font-heading: "Didot", "Bodoni 72", Georgia, "Liberation Serif", serif;
   --radius: 10px;
-  --background: #0f1433;
-  --card: #161c42;
-  --secondary: #272f5e;
-  --popover: #161c42;
-  --muted-foreground: #aeb9dc;
+  --gold: #f7bd52;
+  --jade: #4fdcc0;
   --night: #0a0e24;
   --pane: #0d1232b8;
   --edge: #a9c7ff2b;
 }
 
-.gold { --crew: #f7bd52 }
-.jade { --crew: #4fdcc0 }
+.gold { --crew: var(--gold) }
+.jade { --crew: var(--jade) }
 .pearl { --cable: #e6ecfa }
 .rose { --cable: #ff8fb3 }
 .iris { --cable: #a99dff }
 
+/* It's always night at the hotel, so index.html asks for the dark look. */
 body {
+  --background: #0f1433;
+  --card: #161c42;
+  --secondary: #272f5e;
+  --popover: #161c42;
+  --muted-foreground: #aeb9dc;
   min-height: 100dvh;
   background:
     url(./skyline.svg) bottom / 900px auto repeat-x fixed,

@@ -5,6 +5,7 @@ import ./controls { Controls }
 import ./dragging
 import ./new_game { NewGame }
 import ./news { News }
+import ./plan { Notebook }
 import ./scores { Scores }
 import ./session
 import ./stage
@@ -38,6 +39,9 @@ view Page() {
       <News/>
       if session.game.winner() is none { <Controls game={session.game}/> }
       <Toolbar/>
+      if session.race.setup.skill is some(skill) and session.game.winner() is none {
+        <Notebook race={session.race} skill={skill}/>
+      }
     </div>
     if @is_setting_up {
       <NewGame

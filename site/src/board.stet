@@ -7,6 +7,7 @@ import ./layout
 import ./machinery { Cab, Rope, Winch }
 import ./marks { Marks }
 import ./people { Person }
+import ./plan { Route }
 import ./pose { Pose }
 import ./rigging { Cable }
 import ./scenery { Scenery }
@@ -23,6 +24,7 @@ pub view Board(game: Game, pose: Pose) {
     on.pointercancel={dragging.cancel()}
   >
     <Scenery hotel={game.hotel}/>
+    <Route/>
     for cable in Cable.all {
       (gold_hook, jade_hook) = pose.hooks[Int(cable)]
       <Rope cable={cable} gold_hook={gold_hook} jade_hook={jade_hook}/>

@@ -1,4 +1,4 @@
-import test_tabs { BrowserTab, browser_only, css, open_tab, wait }
+import test_tabs { BrowserTab, css, open_tab, wait }
 import ./page_helpers { car_floors, make_move, open_with_friend, places }
 
 with test_tabs
@@ -17,9 +17,11 @@ fn drag(tab: BrowserTab, car: Car, from: F64, to: F64) {
 }
 
 test "the counterweight follows a dragged car, and letting go drives to the nearest stop" {
-  browser_only()
   tab = open_with_friend()
+
+  // The picture is drawn smaller than its viewBox, so a mistake in scaling would show.
   tab.resize(600, 900)
+  expect tab.bounding_box(css(".board")).width < 600.0
   drag(tab, 1, 0.0, 3.4)
   expect (car_floors(tab)[1] - 3.4).abs() < 0.05 and (car_floors(tab)[3] - 6.3).abs() < 0.05
   expect places(tab, ".phantom") == ["B4", "D6"]

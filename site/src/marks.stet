@@ -11,6 +11,7 @@ pub view Marks(game: Game, moves: List<Move>) {
     for move in moves key move {
       <g
         class="mark"
+        role="presentation"
         class.aimed={session.aimed == move}
         data-move={words.command(game, move)}
         on.pointerenter={session.aim(move)}

@@ -1,0 +1,30 @@
+import test_tabs { css, open_tab, wait }
+import ./page_helpers { car_floors, open_with_friend, play_and_wait_for_reply }
+
+with test_tabs
+
+test "the stop that the page says it checked is where your car now stands" {
+  tab = open_tab("/")
+  play_and_wait_for_reply(tab, "Drive B to floor 4")
+  expect car_floors(tab)[0] == 2.0
+  expect tab.texts(css(".check")) == ["It checked that your car A would stop at floor 2."]
+}
+
+test "the plan is listed and drawn, until it's switched off" {
+  tab = open_tab("/")
+  play_and_wait_for_reply(tab, "Drive B to floor 4")
+  expect tab.texts(css(".notebook li")) == ["Ride E up to the roof"]
+  expect tab.attribute(css(".route path"), "d") == "M 618 688 L 618 208"
+  tab.click("Show the page's plan")
+  expect tab.count(css(".notebook li")) == 0 and tab.count(css(".route")) == 0
+}
+
+test "a plan goes as soon as it's out of date" {
+  tab = open_tab("/")
+  play_and_wait_for_reply(tab, "Drive B to floor 4")
+  tab.click("Drive B to the roof")
+  wait(100ms)
+  expect tab.count(css(".route")) == 0 and tab.count(css(".check")) == 0
+}
+
+test "a friend has no plan to show" { expect open_with_friend().count(css(".notebook")) == 0 }
