@@ -1,5 +1,19 @@
 // Helps page tests to make moves, and to read the picture back in floors and shafts.
+import json
 import test_tabs { BrowserTab, css, open_tab, wait }
+import ./game { Move }
+import ./opponent { Skill }
+import ./race { Setup }
+import ./saving { SavedRace }
+
+// Opens the page on a game in the Meridian that has had these moves.
+pub fn open_saved(moves: [Move], skill: Skill? = :concierge) -> BrowserTab {
+  tab = open_tab("/")
+  saved = SavedRace { setup: Setup { skill }, seed: 1, moves }
+  tab.store(:local, "race", json.encode(saved), is_heard: false)
+  tab.reload()
+  tab
+}
 
 // Starts a new game, after picking these choices in its dialog.
 pub fn start_game(tab: BrowserTab, choices: [Str]) {

@@ -1,4 +1,5 @@
 // A game together with its past.
+import json { Json }
 import ./building { Crew }
 import ./game { Game, Move }
 import ./hotel { Hotel }
@@ -6,6 +7,8 @@ import ./opponent { Skill }
 
 // The page plays Jade with this `skill`. If that's none, a second person does.
 pub data Setup { hotel: Hotel = :meridian, first: Crew = :gold, skill: Skill? = :concierge }
+
+pub Setup is Json
 
 // A move, and the game as it stood just before it.
 pub data Turn { before: Game, move: Move }

@@ -1,13 +1,21 @@
 // The race that's on the screen, and what people and the page do to it.
+import storage
 import ./game { Move }
 import ./pose { Keyframe }
 import ./race { Race, Setup }
+import ./saving
 import ./stage
 
 // The page could answer at once, but then its move would run into yours.
 const pause_before_reply = 450ms
 
-pub var race = new_race(Setup {})
+live save = storage.slot("race", saving.SavedRace { setup: Setup {}, seed: 0, moves: [] })
+
+pub var race: Race = if @save.found is some(saved) {
+  saving.unpack(saved)
+} else {
+  new_race(Setup {})
+}
 
 pub live game = @race.game
 pub live is_pages_turn = @game.winner() is none and not @race.is_person(@game.turn)
@@ -22,9 +30,14 @@ pub fn aim(move: Move?) { @aimed = @choices.first_where(choice => choice == move
 
 fn new_race(setup: Setup) -> Race { Race(setup, Random.below(1_000_000)) }
 
+fn note_change() {
+  @aimed = none
+  @save.set(saving.pack(@race))
+}
+
 pub fn start(setup: Setup) {
   @race = new_race(setup)
-  @aimed = none
+  note_change()
   stage.jump_to(pose.at_rest(@game))
 }
 
@@ -34,12 +47,15 @@ pub fn play(move: Move) {
 
 fn make(move: Move) {
   before = copy @game
-  @aimed = none
-  if @race.play(move) { stage.show(pose.keyframes(before, move)) }
+  if not @race.play(move) { return }
+  note_change()
+  stage.show(pose.keyframes(before, move))
 }
 
 pub fn undo() {
+  if not @race.can_undo() { return }
   @race.undo()
+  note_change()
   settle()
 }
 
@@ -48,6 +64,8 @@ pub fn settle() {
   @aimed = none
   stage.show([Keyframe { pose: pose.at_rest(@game), time: 400ms }])
 }
+
+task show_first_position { stage.jump_to(pose.at_rest(@game)) }
 
 task reply {
   run while @is_pages_turn and not stage.is_moving

@@ -1,0 +1,47 @@
+import test_tabs { css, open_tab, wait }
+import ./page_helpers { car_floors, make_move, open_saved, open_with_friend, start_game }
+
+with test_tabs
+
+test "a reload keeps the game, its setup and what can be undone" {
+  tab = open_tab("/")
+  start_game(tab, ["The Orangery", "A friend"])
+  make_move(tab, "Drive B to floor 4")
+  make_move(tab, "Drive E to floor 2")
+  tab.reload()
+  expect car_floors(tab) == [4.0, 4.0, 3.0, 2.0, 2.0, 4.0]
+  expect tab.texts(css(".hotel-name")) == ["The Orangery"]
+  tab.click("Undo")
+  tab.reload()
+  expect car_floors(tab) == [4.0, 4.0, 4.0, 2.0, 0.0, 4.0] and tab.is_visible("Jade's turn")
+}
+
+test "the page still replies after a reload in the middle of your move" {
+  tab = open_tab("/")
+  tab.click("Drive B to floor 4")
+  tab.reload()
+  wait(3s)
+  expect tab.is_visible("Your turn") and tab.is_enabled("Undo")
+}
+
+test "a saved game is cut short at a move that breaks the rules" {
+  tab = open_saved([:drive(:rose, 2), :drive(:rose, 2), :drive(:iris, -1)], skill: none)
+  expect car_floors(tab) == [4.0, 4.0, 8.0, 6.0, 0.0, 4.0] and tab.is_visible("Jade's turn")
+}
+
+test "a save that can't be read gives a new game" {
+  tab = open_with_friend()
+  tab.store(:local, "race", `{"moves": [{"drive": ["rose", 9]}]}`, is_heard: false)
+  tab.reload()
+  expect car_floors(tab) == [4.0, 0.0, 8.0, 8.0, 0.0, 4.0] and tab.is_visible("Your turn")
+}
+
+test "two tabs each go on with their own game, and the last to move is the one that's kept" {
+  first = open_with_friend()
+  second = open_tab("/")
+  make_move(first, "Drive B to floor 4")
+  make_move(second, "Drive A to floor 5")
+  expect car_floors(first) == [4.0, 4.0, 8.0, 6.0, 0.0, 4.0]
+  first.reload()
+  expect car_floors(first) == [5.0, 0.0, 8.0, 8.0, 0.0, 3.0]
+}
