@@ -4,8 +4,12 @@ import ./cabin { Guest }
 import ./game { Game }
 import ./opponent { Skill }
 import ./rigging { Cable }
+import ./search
 
 const turns_ahead = 14
+
+// A careful rival watches both crews' guests, and a hasty one minds only its own.
+type Manner = careful | hasty
 
 pub type Leg =
   | ride(car: Car, from: Floor, to: Floor, driver: Crew)
@@ -19,21 +23,41 @@ pub fn Journey.borrows(self, leg: Leg) -> Bool {
   leg is :ride(_, from, to, driver) and to > from and driver != @guest.crew
 }
 
-// The journey that a crew expects one of its guests to make, if any gets to the roof soon enough.
-// `positions` is the game so far, and `skill` is how that crew plays.
-pub fn plan(positions: [Game], crew: Crew, skill: Skill, seed: Int) -> Journey? {
-  journeys = completed_journeys(forecast(positions, crew, skill, seed), crew)
-  journeys.first_where(journey => journey.legs.any(leg => journey.borrows(leg)))
-    else journeys.first()
+// How far the other crew lifts the guest, less how far it lowers them.
+fn Journey.floors_borrowed(self) -> Int {
+  @legs.sum(leg => if leg is :ride(_, from, to, driver) and driver != @guest.crew {
+    to - from
+  } else {
+    0
+  })
 }
 
-// The game's last position and those expected to follow it. The other crew is taken to play as the
-// concierge does.
-fn forecast(positions: [Game], crew: Crew, skill: Skill, seed: Int) -> List<Game> {
+// A journey that a crew sees for one of its guests, if any gets to the roof soon enough. It tries
+// a careful rival and then a hasty one, and prefers a journey that borrows the rival's moves.
+// `positions` is the game so far, and `skill` is how the crew itself plays.
+pub fn plan(positions: [Game], crew: Crew, skill: Skill, seed: Int) -> Journey? {
+  var journeys = List<Journey>()
+  for manner in Manner.all {
+    journeys.append(completed_journeys(forecast(positions, crew, skill, manner, seed), crew))
+    if journeys.first_where(journey => journey.floors_borrowed() > 0) is some(found) {
+      return found
+    }
+  }
+
+  journeys.first()
+}
+
+// The game's last position, and those that would follow it.
+fn forecast(positions: [Game], crew: Crew, skill: Skill, manner: Manner, seed: Int) -> List<Game> {
   var line: List<Game> = positions
   for _ in 0..turns_ahead {
     game = line.last() else break
-    move = opponent.choose(game, if game.turn == crew { skill } else { :concierge }, line, seed)
+    move = match manner {
+      _ if game.turn == crew => opponent.choose(game, skill, line, seed)
+      :careful => opponent.choose(game, :concierge, line, seed)
+      :hasty => game.moves().max_by(move => search.prospects(game.after(move), game.turn))
+    }
+
     line.push(game.after(move else break))
   }
 

@@ -43,7 +43,7 @@ pub view Notebook(race: Race, skill: Skill) {
         :pending => if race.turns.is_empty() {
           <p>"Its guests' routes will show here, with any of your moves that they borrow."</p>
         }
-        :no_way => <p>"It expects none of its guests to reach the roof soon."</p>
+        :no_way => <p>"It sees no quick way to the roof just now."</p>
         :found(trip) => <Itinerary race={race} trip={trip}/>
       }
     }
@@ -64,9 +64,9 @@ view Check(race: Race) {
 
 view Itinerary(race: Race, trip: Journey) {
   if race.game.car_with(trip.guest) is some(car) {
-    <p class="traveler">"It expects its guest in {words.letter(car)} to:"</p>
+    <p class="traveler">"It plans for its guest in {words.letter(car)} to:"</p>
   } else {
-    <p class="traveler">"It expects a guest from the lobby to:"</p>
+    <p class="traveler">"It plans for a guest from the lobby to:"</p>
   }
   <ol>
     for index, leg in trip.legs key index {

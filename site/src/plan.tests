@@ -1,5 +1,5 @@
 import test_tabs { css, open_tab, wait }
-import ./page_helpers { car_floors, open_with_friend, play_and_wait_for_reply }
+import ./page_helpers { car_floors, open_saved, open_with_friend, play_and_wait_for_reply }
 
 with test_tabs
 
@@ -13,8 +13,8 @@ test "the stop that the page says it checked is where your car now stands" {
 test "the plan is listed and drawn, until it's switched off" {
   tab = open_tab("/")
   play_and_wait_for_reply(tab, "Drive B to floor 4")
-  expect tab.texts(css(".notebook li")) == ["Ride E up to the roof"]
-  expect tab.attribute(css(".route path"), "d") == "M 618 688 L 618 208"
+  expect tab.texts(css(".notebook li")) == ["Ride F up to the roof"]
+  expect tab.attribute(css(".route path"), "d") == "M 706 328 L 706 208"
   tab.click("Show the page's plan")
   expect tab.count(css(".notebook li")) == 0 and tab.count(css(".route")) == 0
 }
@@ -28,3 +28,11 @@ test "a plan goes as soon as it's out of date" {
 }
 
 test "a friend has no plan to show" { expect open_with_friend().count(css(".notebook")) == 0 }
+
+test "a guest who has stowed away in your car is planned to ride on your move" {
+  tab = open_saved([:drive(:rose, 2), :transfer(5, 1)])
+  wait(100ms)
+  expect tab.texts(css(".notebook p")) == ["It plans for its guest in B to:"]
+  expect tab.texts(css(".notebook .borrowed")) == ["Ride B up to the roof, borrowing your move"]
+  expect tab.attribute(css(".route .gold"), "d") == "M 162 448 L 162 208"
+}

@@ -29,7 +29,8 @@ pub fn rate(game: Game, depth: Int, low: Int, high: Int) -> Int {
   best
 }
 
-fn prospects(game: Game, crew: Crew) -> Int {
+// How well a crew's own guests are placed, whatever the other crew's are doing.
+pub fn prospects(game: Game, crew: Crew) -> Int {
   game.score(crew) * guest_on_roof + cars.sum(car => car_prospects(game, crew, car))
 }
 
@@ -47,15 +48,22 @@ fn car_prospects(game: Game, crew: Crew, car: Car) -> Int {
 
   longest_climb = longest_drive * cable.climb_per_notch(owner(car)).abs()
   turns_left = (roof - floor).ceil_div(longest_climb)
-  control = if game.holds(crew, cable) {
-    10
-  } else if game.holds(crew.rival(), cable) {
-    -10
-  } else {
-    0
-  }
+  guests * (70 - 10 * turns_left + control(game, crew, car))
+}
 
-  guests * (70 - 10 * turns_left + control)
+// What it's worth to a crew's guest that their car's winch is in one crew's hands or the other's.
+fn control(game: Game, crew: Crew, car: Car) -> Int {
+  cable = game.rigging.cable_of(car)
+  if game.holds(crew, cable) { return 10 }
+  if not game.holds(crew.rival(), cable) { return 0 }
+  if is_wanted_up(game, crew.rival(), car) { 15 } else { -10 }
+}
+
+// Whether a crew's own errands would lift this car: it has one of their guests in it, or it's the
+// counterweight of a car that they need back in the lobby.
+fn is_wanted_up(game: Game, crew: Crew, car: Car) -> Bool {
+  game.cabins[car].count(crew) > 0
+    or (owner(car) != crew and game.cabins[game.rigging.counterweight(car)].is_empty())
 }
 
 // A car is out of reach of the roof if its counterweight would get to the lobby first.
