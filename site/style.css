@@ -55,6 +55,7 @@ main {
 }
 
 .toolbar { display: flex; flex-wrap: wrap; justify-content: space-between }
+.toolbar button { padding-inline: 0.45rem }
 
 h1 { margin: 1rem 0 0; color: #f3dcb2; font-size: 1.75rem; font-weight: 400; letter-spacing: 0 }
 

@@ -3,6 +3,7 @@ import widgets/shortcuts { Command }
 import ./board { Board }
 import ./controls { Controls }
 import ./dragging
+import ./help { Help }
 import ./new_game { NewGame }
 import ./news { News }
 import ./plan { Notebook }
@@ -10,19 +11,24 @@ import ./scores { Scores }
 import ./session
 import ./stage
 
-type Action = undo | new_game | let_go
+type Action = undo | hint | new_game | help | let_go
 
 const commands: List<Command<Action>> = [
   Command { id: :undo, label: "Undo", keys: "u" },
+  Command { id: :hint, label: "Hint", keys: "h" },
   Command { id: :new_game, label: "New game", keys: "n" },
+  Command { id: :help, label: "Rules", keys: "?" },
   Command { id: :let_go, label: "Let go of a car", keys: "escape" },
 ]
 
 var is_setting_up = false
+var is_helping = false
 
 fn perform(action: Action) {
   match action {
     :undo => session.undo()
+    :hint => session.hint()
+    :help => @is_helping = true
     :let_go => dragging.cancel()
     :new_game => @is_setting_up = true
   }
@@ -53,6 +59,9 @@ view Page() {
         on.close={@is_setting_up = false}
       />
     }
+    if @is_helping {
+      <Help commands={commands} on.close={@is_helping = false}/>
+    }
   </main>
 }
 
@@ -61,6 +70,10 @@ view Toolbar() {
     <button class="ghost" disabled={not session.race.can_undo()} on.click={perform(:undo)}>
       <Icon name={icons.undo_2}/>"Undo"
     </button>
+    <button class="ghost" disabled={session.choices.is_empty()} on.click={perform(:hint)}>
+      <Icon name={icons.lightbulb}/>"Hint"
+    </button>
+    <button class="ghost" on.click={perform(:help)}><Icon name={icons.book_open}/>"Rules"</button>
     <button class="ghost" on.click={perform(:new_game)}>
       <Icon name={icons.building_2}/>"New game"
     </button>

@@ -1,4 +1,4 @@
-import ./helpers { played, wandered }
+import ./helpers { neck_and_neck, played, wandered }
 
 test "each crew starts with a guest on the even cable, and one in its fast car" {
   game = Game(:meridian, :gold)
@@ -74,25 +74,15 @@ test "a reconnection can't be undone on the very next turn" {
     .allows(:reconnect(0, 1))
 }
 
-// Both crews run their fast cars up and down, and Gold is always one turn ahead.
-fn race() -> List<Move> {
-  var moves = List<Move>()
-  for notches in [2, 2, -2, -2, 2, 2, -2, -2, 2] {
-    moves.extend([:drive(:rose, notches), :drive(:iris, -notches)])
-  }
-
-  moves
-}
-
 test "the third guest on the roof ends the game" {
-  expect played(race()).winner() is none
-  game = played(race()).after(:drive(:rose, 2))
+  expect played(neck_and_neck()).winner() is none
+  game = played(neck_and_neck()).after(:drive(:rose, 2))
   expect game.winner() == :gold and game.score(:jade) == 2
   expect game.moves().is_empty()
 }
 
 test "if one car brings both crews their third guest, its driver wins" {
-  game = played(race() + [:transfer(1, 4), :drive(:iris, -2)])
+  game = played(neck_and_neck() + [:transfer(1, 4), :drive(:iris, -2)])
   expect game.score(:gold) == 3 and game.score(:jade) == 3
   expect game.winner() == :jade
 }

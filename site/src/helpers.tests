@@ -20,3 +20,12 @@ pub fn wandered(hotel: Hotel, picks: [u8]) -> Game {
 
   game
 }
+
+// Both crews run their fast cars up and down, until each has two guests on the roof and a third on
+// floor 4. Gold is to move.
+pub fn neck_and_neck() -> List<Move> {
+  [2, 2, -2, -2, 2, 2, -2, -2, 2].flat_map(notches => [
+    Move.drive(:rose, notches),
+    :drive(:iris, -notches),
+  ])
+}

@@ -7,7 +7,8 @@ pub view News() {
   <div class="news" role="status">
     <strong>{headline(session.race)}</strong>
     if session.aimed is some(move) {
-      <p class="preview">"If you do: {words.outcome(session.game, move)}"</p>
+      lead = if session.pointed is none { "Hint" } else { "If you do" }
+      <p class="preview">"{lead}: {words.outcome(session.game, move)}"</p>
     } else if session.race.turns.last() is some(turn) {
       <p>{words.outcome(turn.before, turn.move)}</p>
     } else {

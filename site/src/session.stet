@@ -24,14 +24,25 @@ pub live is_pages_turn = @game.winner() is none and not @race.is_person(@game.tu
 pub live choices: List<Move> = if stage.is_moving or @is_pages_turn { [] } else { @game.moves() }
 
 // The move that the pointer or the focus is on.
-pub var aimed: Move? = none
+pub var pointed: Move? = none
+var hinted: Move? = none
 
-pub fn aim(move: Move?) { @aimed = @choices.first_where(choice => choice == move) }
+// The move that's being previewed.
+pub live aimed: Move? = if @pointed is none { @hinted } else { @pointed }
+
+pub fn aim(move: Move?) { @pointed = @choices.first_where(choice => choice == move) }
+
+pub fn hint() {
+  if @choices.is_empty() { return }
+  @pointed = none
+  @hinted = @race.best_move(:manager)
+}
 
 fn new_race(setup: Setup) -> Race { Race(setup, Random.below(1_000_000)) }
 
 fn note_change() {
-  @aimed = none
+  @pointed = none
+  @hinted = none
   @save.set(saving.pack(@race))
 }
 
@@ -61,7 +72,7 @@ pub fn undo() {
 
 // Brings the picture back to the game as it stands.
 pub fn settle() {
-  @aimed = none
+  @pointed = none
   stage.show([Keyframe { pose: pose.at_rest(@game), time: 400ms }])
 }
 

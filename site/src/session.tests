@@ -1,6 +1,7 @@
 import test_tabs { css, open_tab, wait }
+import ./helpers { neck_and_neck }
 import ./page_helpers {
-  car_floors, open_with_friend, make_move, play_and_wait_for_reply, start_game,
+  car_floors, open_saved, open_with_friend, make_move, play_and_wait_for_reply, start_game,
 }
 
 with test_tabs
@@ -69,4 +70,32 @@ test "a setup that's canceled changes nothing, and is forgotten" {
   expect tab.texts(css(".hotel-name")) == ["The Meridian"]
   tab.press("n")
   expect tab.is_checked("The Meridian")
+}
+
+test "a hint shows the winning move, and doesn't make it" {
+  tab = open_saved(neck_and_neck())
+  tab.click("Hint")
+  expect tab.texts(css(".news p"))
+    == ["Hint: B climbs to the roof, and D sinks to floor 4. A Gold guest arrives."]
+  expect tab.attribute(css("button.aimed"), "aria-label") == "Drive B to the roof"
+  expect car_floors(tab)[1] == 4.0
+}
+
+test "a hint goes once any move is made, and there's none on the page's turn" {
+  tab = open_tab("/")
+  tab.press("h")
+  expect tab.count(css(".phantom")) > 0
+  tab.click("Drive C to floor 7")
+  tab.press("h")
+  expect tab.count(css(".phantom")) == 0 and tab.is_disabled("Hint")
+}
+
+test "the rules open and close, and keys don't reach the game behind them" {
+  tab = open_tab("/")
+  play_and_wait_for_reply(tab, "Drive B to floor 4")
+  tab.click("Rules")
+  expect tab.is_visible("How to play")
+  tab.press("u")
+  tab.click("Got it")
+  expect not tab.is_visible("How to play") and tab.is_enabled("Undo")
 }
