@@ -3,7 +3,9 @@ import widgets/shortcuts { Command }
 import ./board { Board }
 import ./controls { Controls }
 import ./dragging
+import ./finale { Result }
 import ./help { Help }
+import ./logbook { Logbook }
 import ./new_game { NewGame }
 import ./news { News }
 import ./plan { Notebook }
@@ -39,7 +41,17 @@ view Page() {
 
   <main on.keydown={if @keys.press(event, commands) is some(action) { perform(action) }}>
     <h1>"Counterweights " <em>"in Glass"</em></h1>
-    <div class="stage"><Board game={session.game} pose={stage.shown}/></div>
+    <div class="stage">
+      <Board game={session.game} pose={stage.shown}/>
+      if session.champion is some(winner) {
+        <Result
+          race={session.race}
+          winner={winner}
+          on.again={session.start(session.race.setup)}
+          on.change_game={perform(:new_game)}
+        />
+      }
+    </div>
     <div class="panel">
       <Scores race={session.race}/>
       <News/>
@@ -48,6 +60,7 @@ view Page() {
       if session.race.setup.skill is some(skill) and session.game.winner() is none {
         <Notebook race={session.race} skill={skill}/>
       }
+      if not session.race.turns.is_empty() { <Logbook race={session.race}/> }
     </div>
     if @is_setting_up {
       <NewGame

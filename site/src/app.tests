@@ -1,6 +1,6 @@
 import test_tabs { css, open_tab, wait }
 import ./page_helpers {
-  cable_ends, car_floors, guest_places, hanging_length, open_with_friend, make_move,
+  cable_ends, car_floors, guest_places, hanging_length, open_saved, open_with_friend, make_move,
 }
 
 with test_tabs
@@ -75,4 +75,20 @@ test "no move is offered while the cars are moving" {
   expect tab.count(css(".controls button")) == 0
   wait(1s)
   expect tab.is_visible("Drive E to floor 4")
+}
+
+test "the log has each move, with the latest first" {
+  tab = open_saved(
+    [
+      :drive(:rose, 2), :drive(:iris, -1), :drive(:rose, 2), :transfer(5, 3), :drive(:rose, -2),
+      :drive(:iris, 1), :drive(:rose, -2),
+    ],
+    skill: none,
+  )
+  tab.click("Moves so far (7)")
+  expect tab.texts(css(".logbook li"))[..3] == [
+    "Gold: B sinks to the lobby, and D climbs to the roof. A Gold guest boards. A Jade guest arrives.",
+    "Jade: E sinks to the lobby, and C climbs to the roof.",
+    "Gold: B sinks to floor 4, and D climbs to floor 6.",
+  ]
 }

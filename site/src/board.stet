@@ -1,6 +1,7 @@
 // The picture of the hotel.
 import ./building { Crew, cars }
 import ./dragging
+import ./finale { Fireworks }
 import ./game { Game }
 import ./ghosts { Ghosts }
 import ./layout
@@ -46,5 +47,6 @@ pub view Board(game: Game, pose: Pose) {
     for figure in pose.figures { <Person figure={figure}/> }
     if session.aimed is some(move) { <Ghosts game={game} move={move}/> }
     if not dragging.is_dragging { <Marks game={game} moves={session.choices}/> }
+    if session.champion is some(winner) { <Fireworks winner={winner}/> }
   </svg>
 }

@@ -1,5 +1,6 @@
 // The race that's on the screen, and what people and the page do to it.
 import storage
+import ./building { Crew }
 import ./game { Move }
 import ./pose { Keyframe }
 import ./race { Race, Setup }
@@ -19,6 +20,9 @@ pub var race: Race = if @save.found is some(saved) {
 
 pub live game = @race.game
 pub live is_pages_turn = @game.winner() is none and not @race.is_person(@game.turn)
+
+// The winner isn't announced until the last guest has stepped out.
+pub live champion: Crew? = if stage.is_moving { none } else { @game.winner() }
 
 // The moves that are on offer to whoever is at the screen.
 pub live choices: List<Move> = if stage.is_moving or @is_pages_turn { [] } else { @game.moves() }

@@ -1,6 +1,7 @@
 // What the page says about the game.
 import ./building { Car, Crew, lobby, owner, roof }
 import ./game { Game, Move }
+import ./race { Race }
 import ./rigging { Cable, Rigging }
 
 const letters = ["A", "B", "C", "D", "E", "F"]
@@ -74,4 +75,17 @@ pub fn gearing(rigging: Rigging, car: Car) -> Text {
   cable = rigging.cable_of(car)
   if cable.gold_strands == cable.jade_strands { return "even" }
   if cable.strands(owner(car)) == 1 { "fast" } else { "slow" }
+}
+
+// Whose turn it is, or who has won.
+pub fn headline(race: Race) -> Text {
+  crew = race.game.winner() else race.game.turn
+  is_over = race.game.winner() is not none
+  skill = race.setup.skill
+    else return if is_over { "{crew.title} wins" } else { "{crew.title}'s turn" }
+  if race.is_person(crew) {
+    return if is_over { "You win" } else { "Your turn" }
+  }
+
+  if is_over { "The {skill.name} wins" } else { "The {skill.name} is thinking…" }
 }

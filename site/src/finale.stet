@@ -1,0 +1,43 @@
+// The party on the roof, once a crew has won.
+import ./building { Crew }
+import ./game { guests_to_win }
+import ./layout { Point }
+import ./race { Race }
+import ./words
+
+const bursts = [
+  Point { x: 130.0, y: 100.0 },
+  Point { x: 640.0, y: 90.0 },
+  Point { x: 290.0, y: 150.0 },
+  Point { x: 520.0, y: 140.0 },
+  Point { x: 400.0, y: 80.0 },
+]
+
+pub view Fireworks(winner: Crew) {
+  for index, burst in bursts key index {
+    <g class="burst {winner.name}" transform="translate({burst.x} {burst.y})">
+      <g style.animation-delay="{450 * index}ms">
+        <circle r="78"/>
+        <circle r="56"/>
+        <circle r="32"/>
+      </g>
+    </g>
+  }
+}
+
+pub view Result(race: Race, winner: Crew, on.again, on.change_game) {
+  live turns = race.turns.count(turn => turn.before.turn == winner)
+  live score = "{race.game.score(winner)} guests to {race.game.score(winner.rival())}"
+
+  <section class="result {winner.name}" aria-label="Result">
+    <h2>{words.headline(race)}</h2>
+    <p>"{@score}, in {@turns} turns"</p>
+    if race.game.score(winner.rival()) >= guests_to_win {
+      <p>"Both crews' guests arrived together, so the driver wins."</p>
+    }
+    <div class="row">
+      <button class="primary" autofocus on.click={on.again()}>"Play again"</button>
+      <button on.click={on.change_game()}>"Try another game"</button>
+    </div>
+  </section>
+}
