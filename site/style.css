@@ -57,7 +57,9 @@ main {
 .toolbar { display: flex; flex-wrap: wrap; justify-content: space-between }
 .toolbar button { padding-inline: 0.45rem }
 
-h1 { margin: 1rem 0 0; color: #f3dcb2; font-size: 1.75rem; font-weight: 400; letter-spacing: 0 }
+main > header { display: flex; align-items: center; justify-content: space-between; margin-top: 0.9rem }
+main > header button { background: none }
+h1 { margin: 0; color: #f3dcb2; font-size: 1.75rem; font-weight: 400; letter-spacing: 0 }
 
 h2 {
   margin: 0;
@@ -72,6 +74,7 @@ dialog h2 { color: #f3dcb2; font: 1.5rem var(--font-heading); letter-spacing: 0;
 
 @media (max-width: 700px), (max-aspect-ratio: 1) {
   main { grid-template-columns: minmax(0, 46rem); align-content: start; height: auto; padding: 0.5rem }
-  h1 { margin: 0 0 0.25rem; font-size: 1.4rem; text-align: center }
+  main > header { margin: 0 0.25rem }
+  h1 { font-size: 1.4rem }
   .stage { grid-area: auto }
 }

@@ -1,5 +1,6 @@
 import icons { Icon }
 import widgets/shortcuts { Command }
+import ./bell { BellSwitch }
 import ./board { Board }
 import ./controls { Controls }
 import ./dragging
@@ -40,7 +41,10 @@ view Page() {
   var keys = shortcuts.Listener()
 
   <main on.keydown={if @keys.press(event, commands) is some(action) { perform(action) }}>
-    <h1>"Counterweights " <em>"in Glass"</em></h1>
+    <header>
+      <h1>"Counterweights " <em>"in Glass"</em></h1>
+      <BellSwitch/>
+    </header>
     <div class="stage">
       <Board game={session.game} pose={stage.shown}/>
       if session.champion is some(winner) {

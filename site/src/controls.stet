@@ -74,11 +74,13 @@ view Choices(game: Game, moves: List<Move>, children: view()) {
   </div>
 }
 
+// A button may appear under a resting pointer. Its preview waits for the pointer to move, or it
+// would hide the news of the last turn.
 view MoveButton(game: Game, move: Move, children: view()) {
   <button
     aria-label={words.command(game, move)}
     class.aimed={session.aimed == move}
-    on.pointerenter={session.aim(move)}
+    on.pointermove={session.aim(move)}
     on.pointerleave={session.aim(none)}
     on.focus={session.aim(move)}
     on.blur={session.aim(none)}

@@ -14,7 +14,7 @@ pub view Marks(game: Game, moves: List<Move>) {
         role="presentation"
         class.aimed={session.aimed == move}
         data-move={words.command(game, move)}
-        on.pointerenter={session.aim(move)}
+        on.pointermove={session.aim(move)}
         on.pointerleave={session.aim(none)}
         on.click={session.play(move)}
       >

@@ -1,5 +1,6 @@
 // The race that's on the screen, and what people and the page do to it.
 import storage
+import ./bell
 import ./building { Crew }
 import ./game { Move }
 import ./pose { Keyframe }
@@ -64,7 +65,12 @@ fn make(move: Move) {
   before = copy @game
   if not @race.play(move) { return }
   note_change()
-  stage.show(pose.keyframes(before, move))
+  keyframes = pose.keyframes(before, move)
+  for crew in Crew.all {
+    if @game.score(crew) > before.score(crew) { bell.ring(crew, keyframes[0].time) }
+  }
+
+  stage.show(keyframes)
 }
 
 pub fn undo() {
