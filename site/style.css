@@ -25,11 +25,20 @@ body {
   --secondary: #272f5e;
   --popover: #161c42;
   --muted-foreground: #aeb9dc;
-  min-height: 100dvh;
+  background: none;
+}
+
+html { background: var(--night) }
+
+body::before {
+  content: "";
+  position: fixed;
+  inset: 0;
+  z-index: -1;
   background:
-    url(./skyline.svg) bottom / 900px auto repeat-x fixed,
-    url(./stars.svg) top / 640px auto repeat-x fixed,
-    linear-gradient(#080b20, #171d4a 50%, #46306a 82%, #96527a) fixed;
+    url(./skyline.svg) bottom / 900px auto repeat-x,
+    url(./stars.svg) top / 640px auto repeat-x,
+    linear-gradient(#080b20, #171d4a 50%, #46306a 82%, #96527a);
 }
 
 main {
@@ -71,6 +80,11 @@ h2 {
 
 dialog { width: min(36rem, 100vw - 1rem) }
 dialog h2 { color: #f3dcb2; font: 1.5rem var(--font-heading); letter-spacing: 0; text-transform: none }
+
+/* The hotel grows with the window, so on a large screen the words do too. */
+@media (min-width: 1500px) and (min-height: 900px) {
+  html { font-size: 120% }
+}
 
 @media (max-width: 700px), (max-aspect-ratio: 1) {
   main { grid-template-columns: minmax(0, 46rem); align-content: start; height: auto; padding: 0.5rem }

@@ -1,6 +1,7 @@
 import test_tabs { css, open_tab, wait }
 import ./page_helpers {
-  cable_ends, car_floors, guest_places, hanging_length, open_saved, open_with_friend, make_move,
+  cable_ends, car_floors, guest_places, hanging_length, open_saved, open_with_friend, start_game,
+  make_move,
 }
 
 with test_tabs
@@ -91,4 +92,49 @@ test "the log has each move, with the latest first" {
     "Jade: E sinks to the lobby, and C climbs to the roof.",
     "Gold: B sinks to floor 4, and D climbs to floor 6.",
   ]
+}
+
+test "the picture is described for someone who can't see it" {
+  tab = open_saved([:drive(:rose, 2), :transfer(5, 1)])
+  expect tab.attribute(css(".board"), "aria-label")
+    == "A is at floor 4, with a Gold guest. B is at floor 4, with a Gold guest and a Jade guest. "
+      + "C is at the roof, empty. D is at floor 6, empty. E is at the lobby, with a Jade guest. "
+      + "F is at floor 4, empty. "
+      + "Bridges join A to F on floor 2, A to F on floor 4, A to F on floor 6."
+}
+
+test "the keyboard keeps its place among the moves" {
+  tab = open_tab("/")
+  tab.press_in("Drive B to floor 4", "enter")
+  wait(4s)
+  expect tab.is_focused(css(".controls"))
+}
+
+test "the bridges are drawn on their own floors, across the shafts that they serve" {
+  tab = open_tab("/")
+  start_game(tab, ["The Orangery"])
+  decks =
+    [1, 2, 3, 4].map(n => tab.attribute(css(":nth-child({n} of .skybridge) .deck"), "d") else "")
+  expect decks == ["M 40 593 h 700", "M 128 473 h 524", "M 40 353 h 244", "M 496 353 h 244"]
+}
+
+test "the page fits a small phone" {
+  tab = open_saved([:drive(:rose, 2), :transfer(5, 1)])
+  tab.resize(360, 700)
+  expect not tab.overflows_horizontally(css("html"))
+    and not tab.overflows_horizontally(css(".panel"))
+}
+
+test "with reduced motion, a move is shown at once" {
+  tab = open_with_friend()
+  tab.set_reduced_motion(true)
+  tab.click("Drive B to floor 4")
+  expect car_floors(tab) == [4.0, 4.0, 8.0, 6.0, 0.0, 4.0]
+}
+
+test "random use never breaks the page" {
+  set_time_limit(120s)
+  tab = open_tab("/")
+  tab.set_frame_rate(10)
+  tab.run_random_steps(150)
 }

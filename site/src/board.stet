@@ -13,13 +13,14 @@ import ./pose { Pose }
 import ./rigging { Cable }
 import ./scenery { Scenery }
 import ./session
+import ./words
 
 pub view Board(game: Game, pose: Pose) {
   <svg
     class="board"
     viewBox="0 0 {layout.width} {layout.height}"
     role="img"
-    aria-label="The hotel"
+    aria-label={words.description(game)}
     on.pointermove={dragging.pull(event)}
     on.pointerup={dragging.release(event)}
     on.pointercancel={dragging.cancel()}

@@ -1,5 +1,5 @@
 // What the page says about the game.
-import ./building { Car, Crew, lobby, owner, roof }
+import ./building { Car, Crew, cars, lobby, owner, roof }
 import ./game { Game, Move }
 import ./race { Race }
 import ./rigging { Cable, Rigging }
@@ -88,4 +88,19 @@ pub fn headline(race: Race) -> Text {
   }
 
   if is_over { "The {skill.name} wins" } else { "The {skill.name} is thinking…" }
+}
+
+// The picture, for someone who can't see it.
+pub fn description(game: Game) -> Text {
+  bridges = game.hotel.bridges().map(bridge => {
+    "{letter(bridge.west)} to {letter(bridge.east)} on {place(bridge.floor)}"
+  })
+
+  "{cars.map(car => describe_car(game, car)).join(" ")} Bridges join {bridges.join(", ")}."
+}
+
+fn describe_car(game: Game, car: Car) -> Text {
+  guests = game.cabins[car].guests().map(guest => "a {guest.crew.title} guest")
+  load = if guests.is_empty() { "empty" } else { "with {guests.join(" and ")}" }
+  "{letter(car)} is at {place(game.floor(car))}, {load}."
 }
