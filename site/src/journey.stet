@@ -50,10 +50,12 @@ pub fn plan(positions: [Game], crew: Crew, skill: Skill, seed: Int) -> Journey? 
 // The game's last position, and those that would follow it.
 fn forecast(positions: [Game], crew: Crew, skill: Skill, manner: Manner, seed: Int) -> List<Game> {
   var line: List<Game> = positions
-  for _ in 0..turns_ahead {
+  for turn in 0..turns_ahead {
+    // The manager's search is too slow to repeat on every turn, so it's kept for the first reply.
+    own_skill = if skill == :manager and turn >= 2 { Skill.concierge } else { skill }
     game = line.last() else break
     move = match manner {
-      _ if game.turn == crew => opponent.choose(game, skill, line, seed)
+      _ if game.turn == crew => opponent.choose(game, own_skill, line, seed)
       :careful => opponent.choose(game, :concierge, line, seed)
       :hasty => game.moves().max_by(move => search.prospects(game.after(move), game.turn))
     }
