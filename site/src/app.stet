@@ -28,11 +28,13 @@ var is_setting_up = false
 var is_helping = false
 
 fn perform(action: Action) {
+  // Any command ends a drag, since a dialog would hide the pointer's release from the picture.
+  dragging.cancel()
   match action {
     :undo => session.undo()
     :hint => session.hint()
     :help => @is_helping = true
-    :let_go => dragging.cancel()
+    :let_go => {}
     :new_game => @is_setting_up = true
   }
 }

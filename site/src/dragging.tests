@@ -88,3 +88,13 @@ test "a finger can drag a car, and a touch that's cut off puts it back" {
   wait(1s)
   expect car_floors(tab) == start and tab.is_disabled("Undo")
 }
+
+test "opening a dialog in the middle of a drag lets go of the car" {
+  tab = open_with_friend()
+  drag(tab, 1, 0.0, 4.0)
+  tab.press("n")
+  tab.pointer_up()
+  tab.click("Cancel")
+  wait(2s)
+  expect car_floors(tab) == start and tab.count(css(".mark")) == 9
+}
