@@ -105,26 +105,23 @@ fn Game.can_transfer(self, from: Car, to: Car) -> Bool {
 }
 
 pub fn Game.moves(self) -> List<Move> {
-  claim every move in result { @allows(move) }
+  claim every move: Move { result.has(move) == @allows(move) }
 
-  var moves = List<Move>()
-  for cable in Cable.all {
-    for notches in every_drive { @offer(edit moves, :drive(cable, notches)) }
-  }
+  every_move.filter(move => @allows(move))
+}
 
+const every_move: List<Move> = list_every_move()
+
+fn list_every_move() -> List<Move> {
+  var moves = Cable.all.flat_map(cable => every_drive.map(notches => Move.drive(cable, notches)))
   for first in cars {
     for second in cars {
-      if @floor(first) != @floor(second) { continue }
-      @offer(edit moves, :transfer(first, second))
-      @offer(edit moves, :reconnect(first, second))
+      if first != second { moves.push(:transfer(first, second)) }
+      if first < second and owner(first) == owner(second) { moves.push(:reconnect(first, second)) }
     }
   }
 
   moves
-}
-
-fn Game.offer(self, edit moves: List<Move>, move: Move) {
-  if @allows(move) { moves.push(move) }
 }
 
 // The game as it stands once this move has been made.
@@ -175,6 +172,13 @@ pub fn Game.after(self, move: Move) -> Game {
     :drive(cable, notches) => next.drive(cable, notches)
     :transfer(from, to) => next.transfer(from, to)
     :reconnect(first, second) => next.rigging.reconnect(first, second)
+  }
+
+  // Only the driven pair can have come to the roof with anyone aboard.
+  prove every car: Car {
+    next.floor(car) < roof
+      or @cabins[car].is_empty()
+      or (move is :drive(cable, _) and @rigging.cable_of(car) == cable)
   }
 
   next.last_move = move
