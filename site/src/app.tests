@@ -138,3 +138,13 @@ test "random use never breaks the page" {
   tab.set_frame_rate(10)
   tab.run_random_steps(150)
 }
+
+test "two guests in one car both count" {
+  tab = open_saved(
+    [:drive(:rose, 2), :drive(:iris, -1), :transfer(0, 1), :drive(:iris, 1), :drive(:rose, 2)],
+    skill: none,
+  )
+  expect tab.count(css(".gold .lit")) == 2 and tab.count(css(".jade .lit")) == 0
+  expect tab.texts(css(".news p"))
+    == ["B climbs to the roof, and D sinks to floor 4. Two Gold guests arrive."]
+}

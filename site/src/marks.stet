@@ -61,7 +61,7 @@ fn doorway_place(game: Game, moves: [Move], from: Car, to: Car) -> Point {
 }
 
 view Doorway(from: Car, at: Point) {
-  <g transform="translate({at.x} {at.y})">
+  <g class="doorway" transform="translate({at.x} {at.y})">
     <rect class="face" x="-20" y="-12" width="40" height="24" rx="12"/>
     <text x="-8" y="5.5">{words.letter(from)}</text>
     <path class="sign" d="M 2 -5 h 6 v 10 m -4 -4 l 4 4 l 4 -4"/>

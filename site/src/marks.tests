@@ -1,5 +1,7 @@
 import test_tabs { css, open_tab, wait }
-import ./page_helpers { cable_ends, car_floors, guest_places, mark, open_with_friend, places }
+import ./page_helpers {
+  cable_ends, car_floors, guest_places, mark, open_saved, open_with_friend, places,
+}
 
 with test_tabs
 
@@ -42,4 +44,25 @@ test "a preview doesn't come back after its move has been made" {
   tab.click(mark("Drive B to floor 2"))
   wait(4s)
   expect tab.is_visible("Drive B to floor 4") and tab.count(css(".phantom")) == 0
+}
+
+test "a stop's arrow points the way that the car would go" {
+  tab = open_tab("/")
+  expect tab.attribute(css("[data-move='Drive A to floor 5'] .sign"), "d") == "M -7 3 L 0 -4 L 7 3"
+  expect tab.attribute(css("[data-move='Drive A to floor 3'] .sign"), "d") == "M -7 -3 L 0 4 L 7 -3"
+}
+
+test "a transfer's mark sits on the car that the guest would enter, and names the one they'd leave" {
+  tab = open_tab("/")
+  expect places(tab, ".mark:has(.doorway)", part: ".doorway") == ["F4"]
+  expect tab.texts(css(".doorway")) == ["A"]
+  tab.hover(mark("Transfer from A to F"))
+  expect places(tab, ".phantom") == ["F4"]
+}
+
+test "a reconnection's mark ties its two cars together" {
+  tab = open_saved([:drive(:rose, 2), :drive(:pearl, -2)])
+  expect tab.attribute(css(".tie"), "d") == "M 530 357 v 5 H 706 v -5"
+  tab.focus("Reconnect D and F")
+  expect places(tab, ".phantom") == ["D6", "F6"]
 }

@@ -1,4 +1,5 @@
 import test_tabs { css, open_tab, wait }
+import ./cabin { Guest }
 import ./page_helpers { car_floors, open_saved, open_with_friend, play_and_wait_for_reply }
 
 with test_tabs
@@ -35,4 +36,18 @@ test "a guest who has stowed away in your car is planned to ride on your move" {
   expect tab.texts(css(".notebook p")) == ["It plans for its guest in B to:"]
   expect tab.texts(css(".notebook .borrowed")) == ["Ride B up to the roof, borrowing your move"]
   expect tab.attribute(css(".route .gold"), "d") == "M 162 448 L 162 208"
+}
+
+test "each kind of leg is put in words" {
+  trip = Journey {
+    guest: Guest { crew: :jade, number: 0 },
+    legs: [:ride(5, 4, 2, :gold), :cross(5, 3, 2), :rehang(3, :iris), :ride(3, 2, 8, :jade)],
+  }
+
+  expect trip.legs.map(leg => describe(trip, leg)) == [
+    "Ride F down to floor 2",
+    "Cross to D on floor 2",
+    "Wait while D takes the Iris cable",
+    "Ride D up to the roof",
+  ]
 }
