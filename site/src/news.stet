@@ -11,7 +11,9 @@ pub view News() {
     } else if session.race.turns.last() is some(turn) {
       <p>{words.outcome(turn.before, turn.move)}</p>
     } else {
-      <p>"Bring three guests to the roof. Click an arrow or drag a car to drive it. Every climb sends a rival car down."</p>
+      <p>
+        "Bring three guests to the roof. Click an arrow or drag a car to drive it. Every climb sends a rival car down."
+      </p>
     }
   </div>
 }

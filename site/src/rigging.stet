@@ -99,6 +99,9 @@ pub fn Rigging.can_drive(self, cable: Cable, notches: Notches) -> Bool {
 
 pub fn Rigging.drive(edit self, cable: Cable, notches: Notches) {
   proved require @can_drive(cable, notches)
+
+  // Both stops are proved to be Floors, so no check at run time is what keeps a car in its shaft.
+  claim never panics
   claim @lengths == old @lengths and @pairs == old @pairs
   claim every crew: Crew {
     @floors[@car_on(cable, crew)] == (old self).stop(cable, notches, crew)
