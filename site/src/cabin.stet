@@ -12,6 +12,10 @@ pub fn Cabin.count(self, crew: Crew) -> Int {
   (if is_of(crew, @left) { 1 } else { 0 }) + (if is_of(crew, @right) { 1 } else { 0 })
 }
 
+pub spec fn Cabin.seats_of(self, guest: Guest) -> Int {
+  (if @left == guest { 1 } else { 0 }) + (if @right == guest { 1 } else { 0 })
+}
+
 pub fn Cabin.guests(self) -> List<Guest> { [@left, @right].filter_map(seat => seat) }
 
 pub fn Cabin.is_empty(self) -> Bool { @left is none and @right is none }
@@ -20,6 +24,13 @@ pub fn Cabin.is_full(self) -> Bool { @left is not none and @right is not none }
 
 pub fn Cabin.let_in(edit self, guest: Guest) {
   proved require not @is_full()
+  claim every crew: Crew {
+    @count(crew) == (old self).count(crew) + Int(crew == guest.crew)
+  }
+
+  claim every other: Guest {
+    @seats_of(other) == (old self).seats_of(other) + Int(other == guest)
+  }
 
   if @left is none { @left = guest } else { @right = guest }
 }
@@ -32,7 +43,14 @@ pub fn Cabin.next_out(self, crew: Crew) -> Guest? {
 
 pub fn Cabin.let_out(edit self, crew: Crew) -> Guest {
   proved require @count(crew) > 0
-  claim result == (old self).next_out(crew)
+  claim result == (old self).next_out(crew) and result.crew == crew
+  claim every other: Crew {
+    @count(other) == (old self).count(other) - Int(other == crew)
+  }
+
+  claim every other: Guest {
+    @seats_of(other) == (old self).seats_of(other) - Int(other == result)
+  }
 
   seat = if is_of(crew, @right) { @right.take() } else { @left.take() }
   seat else panic("the crew has no guest in this car")

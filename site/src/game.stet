@@ -30,19 +30,20 @@ pub type Game {
   claim every crew: Crew {
     @tally.boarded[Int(crew)] == @tally.arrived[Int(crew)] + riding(@cabins, crew)
   }
+  // No guest is in two seats, or has a seat before they've left the lobby.
+  claim every guest: Guest { is_seated_once(@cabins, @tally, guest) }
+  claim every crew: Crew { @tally.arrived[Int(crew)] >= 0 }
   // Nobody is left in a car at the roof.
   claim every car: Car { @rigging.floors[car] < roof or @cabins[car].is_empty() }
   // No cable is so long or so short that its cars have no room to move.
   claim @rigging.lengths[0] == roof
     and every length in @rigging.lengths { roof <= length <= 2 * roof }
 
-spec fn riding(cabins: [Cabin; 6], crew: Crew) -> Int {
-  cabins[0].count(crew)
-    + cabins[1].count(crew)
-    + cabins[2].count(crew)
-    + cabins[3].count(crew)
-    + cabins[4].count(crew)
-    + cabins[5].count(crew)
+spec fn riding(cabins: [Cabin; 6], crew: Crew) -> Int { cabins.sum(cabin => cabin.count(crew)) }
+
+spec fn is_seated_once(cabins: [Cabin; 6], tally: Tally, guest: Guest) -> Bool {
+  has_boarded = 0 <= guest.number < tally.boarded[Int(guest.crew)]
+  cabins.sum(cabin => cabin.seats_of(guest)) <= Int(has_boarded)
 }
 
 pub fn Game.new(hotel: Hotel, first: Crew) -> Game {
@@ -62,6 +63,10 @@ pub fn Game.new(hotel: Hotel, first: Crew) -> Game {
 pub fn Game.floor(self, car: Car) -> Floor { @rigging.floors[car] }
 
 pub fn Game.car_with(self, guest: Guest) -> Car? {
+  claim every car: Car {
+    @cabins[car].seats_of(guest) == if result == car { 1 } else { 0 }
+  }
+
   cars.first_where(car => @cabins[car].left == guest or @cabins[car].right == guest)
 }
 
@@ -153,6 +158,13 @@ pub fn Game.after(self, move: Move) -> Game {
     }
   }
 
+  // No guest gets in or out, except as this kind of move says.
+  claim match move {
+    :drive(cable, _) => has_opened_doors(self, result, cable)
+    :transfer(from, to) => has_walked_one_guest(self, result, from, to)
+    :reconnect(_, _) => result.cabins == @cabins and result.tally == @tally
+  }
+
   // A crew scores for just those of its guests whose car has come to the roof.
   claim every crew: Crew {
     result.score(crew) - @score(crew) == lifted_to_roof(self, result, crew)
@@ -174,15 +186,31 @@ pub fn Game.after(self, move: Move) -> Game {
     :reconnect(first, second) => next.rigging.reconnect(first, second)
   }
 
-  // Only the driven pair can have come to the roof with anyone aboard.
-  prove every car: Car {
-    next.floor(car) < roof
-      or @cabins[car].is_empty()
-      or (move is :drive(cable, _) and @rigging.cable_of(car) == cable)
-  }
-
   next.last_move = move
   next.turn = @turn.rival()
+
+  // Only the driven pair can have come to the roof with anyone aboard.
+  prove every crew: Crew {
+    move is :drive(_, _) or lifted_to_roof(self, next, crew) == 0
+  }
+
+  prove if move is :drive(cable, _) {
+    every crew: Crew {
+      lifted_to_roof(self, next, crew)
+        == lifted_in(self, next, crew, @rigging.car_on(cable, :gold))
+          + lifted_in(self, next, crew, @rigging.car_on(cable, :jade))
+    }
+  } by {
+    if move is :drive(driven, _) {
+      only_the_pair_lifts(
+        self,
+        next,
+        @rigging.car_on(driven, :gold),
+        @rigging.car_on(driven, :jade),
+      )
+    }
+  }
+
   next
 }
 
@@ -200,8 +228,56 @@ spec fn has_crossed(before: Game, after: Game, crew: Crew, from: Car, to: Car) -
     }
 }
 
+// Whether the cars at the roof have emptied, and any empty car that this cable has brought to the
+// lobby has taken on the next of its crew's guests.
+spec fn has_opened_doors(before: Game, after: Game, cable: Cable) -> Bool {
+  (every car: Car {
+    after.cabins[car]
+      == if after.floor(car) == roof {
+        Cabin {}
+      } else if is_boarding(before, after, car) and before.rigging.cable_of(car) == cable {
+        Cabin { left: Guest { crew: owner(car), number: before.guests_boarded(owner(car)) } }
+      } else {
+        before.cabins[car]
+      }
+  })
+    and every crew: Crew {
+      after.guests_boarded(crew) - before.guests_boarded(crew)
+        == Int(is_boarding(before, after, before.rigging.car_on(cable, crew)))
+    }
+}
+
+spec fn is_boarding(before: Game, after: Game, car: Car) -> Bool {
+  after.floor(car) == lobby and before.cabins[car].is_empty()
+}
+
+// Whether one guest of the crew whose turn it was has changed cars, and everyone else has stayed.
+spec fn has_walked_one_guest(before: Game, after: Game, from: Car, to: Car) -> Bool {
+  walker = before.cabins[from].next_out(before.turn) else return false
+  after.tally == before.tally and walker.crew == before.turn and every car: Car, guest: Guest {
+    after.cabins[car].seats_of(guest) - before.cabins[car].seats_of(guest)
+      == if guest == walker { Int(car == to) - Int(car == from) } else { 0 }
+  }
+}
+
 spec fn lifted_to_roof(before: Game, after: Game, crew: Crew) -> Int {
-  cars.sum(car => if after.floor(car) == roof { before.cabins[car].count(crew) } else { 0 })
+  cars.sum(car => lifted_in(before, after, crew, car))
+}
+
+spec fn lifted_in(before: Game, after: Game, crew: Crew, car: Car) -> Int {
+  if after.floor(car) == roof { before.cabins[car].count(crew) } else { 0 }
+}
+
+proof fn only_the_pair_lifts(before: Game, after: Game, gold: Car, jade: Car) {
+  require gold != jade
+  require every car: Car {
+    car == gold or car == jade or after.floor(car) == before.floor(car)
+  }
+
+  claim every crew: Crew {
+    lifted_to_roof(before, after, crew)
+      == lifted_in(before, after, crew, gold) + lifted_in(before, after, crew, jade)
+  }
 }
 
 // Until someone has won, the crew whose turn it is has a move.
@@ -213,16 +289,25 @@ pub proof fn is_never_stuck(game: Game) {
 
 fn Game.drive(edit self, cable: Cable, notches: Notches) {
   proved require @rigging.can_drive(cable, notches)
+  claim has_opened_doors(old self, self, cable)
+  claim every crew: Crew {
+    @score(crew) - (old self).score(crew)
+      == lifted_in(old self, self, crew, @rigging.car_on(cable, :gold))
+        + lifted_in(old self, self, crew, @rigging.car_on(cable, :jade))
+  }
 
   @rigging.drive(cable, notches)
   @held[Int(@turn)] = cable
   pair = @rigging.pairs[Int(cable)]
   @tally.open_doors(edit @cabins[pair.gold], pair.gold, @rigging.floors[pair.gold])
+  prove every guest: Guest { is_seated_once(@cabins, @tally, guest) }
   @tally.open_doors(edit @cabins[pair.jade], pair.jade, @rigging.floors[pair.jade])
 }
 
 fn Game.transfer(edit self, from: Car, to: Car) {
   proved require @can_transfer(from, to)
+  claim has_crossed(old self, self, @turn, from, to)
+  claim has_walked_one_guest(old self, self, from, to)
 
   guest = @cabins[from].let_out(@turn)
   @cabins[to].let_in(guest)
@@ -230,6 +315,16 @@ fn Game.transfer(edit self, from: Car, to: Car) {
 
 // Everyone gets out at the roof. In the lobby, an empty car takes on one of its own crew's guests.
 fn Tally.open_doors(edit self, edit cabin: Cabin, car: Car, floor: Floor) {
+  spec boards = floor == lobby and (old cabin).is_empty()
+  spec next = Guest { crew: owner(car), number: (old @boarded)[Int(owner(car))] }
+  claim cabin
+    == if floor == roof { Cabin {} } else if boards { Cabin { left: next } } else { old cabin }
+  claim every crew: Crew {
+    @boarded[Int(crew)] == (old @boarded)[Int(crew)] + Int(boards and crew == owner(car))
+      and @arrived[Int(crew)]
+        == (old @arrived)[Int(crew)] + if floor == roof { (old cabin).count(crew) } else { 0 }
+  }
+
   if floor == roof {
     @arrived[Int(Crew.gold)] += cabin.count(:gold)
     @arrived[Int(Crew.jade)] += cabin.count(:jade)

@@ -4,6 +4,7 @@ import ./cabin { Guest }
 import ./game { Game, Move }
 import ./layout { Point, floor_y, shaft_x }
 import ./rigging { Cable }
+import ./whereabouts { place_of }
 
 const queue_length = 3
 const seat_offset = 13.0
@@ -38,20 +39,22 @@ fn figures_of(game: Game, crew: Crew, floors: [F64]) -> List<Figure> {
   var figures = List<Figure>(), on_roof = 0
   for number in 0..boarded + queue_length {
     guest = Guest { crew, number }
-    if number >= boarded {
-      figures.push(Figure {
+    match place_of(game, guest) {
+      :queue => figures.push(Figure {
         guest,
         feet: in_atrium(crew, lobby, queue_length - (number - boarded)),
       })
-    } else if game.car_with(guest) is some(car) {
-      offset = if game.cabins[car].left == guest { -seat_offset } else { seat_offset }
-      figures.push(Figure {
-        guest,
-        feet: Point { x: shaft_x(car) + offset, y: floor_y(floors[car]) },
-      })
-    } else {
-      figures.push(Figure { guest, feet: in_atrium(crew, roof, on_roof) })
-      on_roof += 1
+      :riding(car) => {
+        offset = if game.cabins[car].left == guest { -seat_offset } else { seat_offset }
+        figures.push(Figure {
+          guest,
+          feet: Point { x: shaft_x(car) + offset, y: floor_y(floors[car]) },
+        })
+      }
+      :terrace => {
+        figures.push(Figure { guest, feet: in_atrium(crew, roof, on_roof) })
+        on_roof += 1
+      }
     }
   }
 
