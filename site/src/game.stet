@@ -32,7 +32,8 @@ pub type Game {
   }
   // No guest is in two seats, or has a seat before they've left the lobby.
   claim every guest: Guest { is_seated_once(@cabins, @tally, guest) }
-  claim every crew: Crew { @tally.arrived[Int(crew)] >= 0 }
+  // A crew that needs one more guest can bring two at once.
+  claim every crew: Crew { 0 <= @tally.arrived[Int(crew)] <= guests_to_win + 1 }
   // Nobody is left in a car at the roof.
   claim every car: Car { @rigging.floors[car] < roof or @cabins[car].is_empty() }
   // No cable is so long or so short that its cars have no room to move.
@@ -47,6 +48,11 @@ spec fn is_seated_once(cabins: [Cabin; 6], tally: Tally, guest: Guest) -> Bool {
 }
 
 pub fn Game.new(hotel: Hotel, first: Crew) -> Game {
+  claim result.hotel == hotel and result.turn == first and result.last_move is none
+  claim every crew: Crew {
+    result.score(crew) == 0 and every cable: Cable { not result.holds(crew, cable) }
+  }
+
   var game = Game { hotel, rigging: Rigging(starting_floors(hotel)), turn: first }
 
   // A guest on each end of the even cable gives the crews something to fight over. Without them,
@@ -132,6 +138,9 @@ fn list_every_move() -> List<Move> {
 // The game as it stands once this move has been made.
 pub fn Game.after(self, move: Move) -> Game {
   require @allows(move)
+
+  // The other claims are about calls that return, and this says that they all do.
+  claim never panics
 
   // No move stretches or shortens a cable.
   claim result.rigging.lengths == @rigging.lengths
@@ -288,7 +297,7 @@ pub proof fn is_never_stuck(game: Game) {
 }
 
 fn Game.drive(edit self, cable: Cable, notches: Notches) {
-  proved require @rigging.can_drive(cable, notches)
+  proved require @winner() is none and @rigging.can_drive(cable, notches)
   claim has_opened_doors(old self, self, cable)
   claim every crew: Crew {
     @score(crew) - (old self).score(crew)
