@@ -1,8 +1,8 @@
 // How the page chooses its move.
 import json { Json }
 import random
-import ./building { Car, Crew, cars }
-import ./game { Game, Move }
+import ./building { Car, Crew, cars, roof }
+import ./game { Game, Move, guests_to_win }
 import ./search
 
 // `depth` is how many turns it looks ahead, and `whim` is how far chance can sway its ratings.
@@ -29,9 +29,12 @@ pub fn linked_stop(game: Game, move: Move) -> Stop? {
       and building.owner(stop.car) != game.turn
   }
 
+  stop_of(game, move, game.turn.rival())
+}
+
+fn stop_of(game: Game, move: Move, crew: Crew) -> Stop? {
   :drive(cable, notches) = move else return none
-  rival = game.turn.rival()
-  Stop { car: game.rigging.car_on(cable, rival), floor: game.rigging.stop(cable, notches, rival) }
+  Stop { car: game.rigging.car_on(cable, crew), floor: game.rigging.stop(cable, notches, crew) }
 }
 
 // Picks a move for the crew whose turn it is. `earlier` has the positions that the game has been
@@ -39,6 +42,9 @@ pub fn linked_stop(game: Game, move: Move) -> Stop? {
 pub fn choose(game: Game, skill: Skill, earlier: [Game], seed: Int) -> Move? {
   claim (result is none) == game.moves().is_empty()
   claim if result is some(move) { game.allows(move) }
+
+  // It has checked where the linked car will stop.
+  claim if result is some(move) { linked_stop(game, move) called }
 
   // It never misses a move that wins.
   claim if result is some(move) and game.moves().any(other => wins(game, other, game.turn)) {
@@ -55,17 +61,46 @@ pub fn choose(game: Game, skill: Skill, earlier: [Game], seed: Int) -> Move? {
   candidates[best_index(game, candidates, skill, earlier, seed)]
 }
 
-fn wins(game: Game, move: Move, crew: Crew) -> Bool {
+spec fn wins(game: Game, move: Move, crew: Crew) -> Bool {
   game.allows(move) and game.after(move).winner() == crew
 }
 
-// Tries each move on a copy of the hotel, to see where both cars stop and who gets out.
+// The moves that win, or else those that don't hand over the game, or else all of them.
 fn shortlist(game: Game) -> List<Move> {
+  claim every move in result { linked_stop(game, move) called }
+
   moves = game.moves()
-  winning = moves.filter(move => wins(game, move, game.turn))
+  var winning = List<Move>(), safe = List<Move>()
+  for index, move in moves {
+    invariant every checked in moves[..index] { linked_stop(game, checked) called }
+    invariant winning == moves[..index].filter(other => wins(game, other, game.turn))
+    invariant safe == moves[..index].filter(other => game.after(other).winner() is none)
+
+    winner = foreseen_winner(game, move)
+    if winner == game.turn { winning.push(move) }
+    if winner is none { safe.push(move) }
+  }
+
   if not winning.is_empty() { return winning }
-  safe = moves.filter(move => not wins(game, move, game.turn.rival()))
   if safe.is_empty() { moves } else { safe }
+}
+
+// Who would win by this move, going by where the linked car and the crew's own would stop.
+fn foreseen_winner(game: Game, move: Move) -> Crew? {
+  require game.allows(move)
+  claim result == game.after(move).winner()
+
+  stops = (try linked_stop(game, move), try stop_of(game, move, game.turn))
+  if reaches_three(game, game.turn, stops) { return game.turn }
+  if reaches_three(game, game.turn.rival(), stops) { game.turn.rival() } else { none }
+}
+
+fn reaches_three(game: Game, crew: Crew, stops: (Stop, Stop)) -> Bool {
+  game.score(crew) + arrivals(game, crew, stops.0) + arrivals(game, crew, stops.1) >= guests_to_win
+}
+
+fn arrivals(game: Game, crew: Crew, stop: Stop) -> Int {
+  if stop.floor == roof { game.cabins[stop.car].count(crew) } else { 0 }
 }
 
 fn best_index(game: Game, moves: [Move], skill: Skill, earlier: [Game], seed: Int) -> Int {

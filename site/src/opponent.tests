@@ -54,6 +54,19 @@ test "the linked car's stop is given for a drive, and only for a drive" {
   expect linked_stop(played([:drive(:rose, 2)]), :reconnect(0, 1)) is none
 }
 
+test "a drive is passed over if the linked car would stop at the roof with the winning guest" {
+  // Gold has two guests on the roof, and a third in A on floor 6.
+  game = played([
+    :drive(:rose, 2), :drive(:iris, -1), :drive(:rose, 2), :drive(:iris, 1), :drive(:rose, -2),
+    :drive(:iris, -1), :drive(:rose, -2), :drive(:iris, 1), :drive(:rose, 2), :drive(:iris, -1),
+    :drive(:rose, 2), :drive(:pearl, 2), :drive(:rose, -1),
+  ])
+  blunder = Move.drive(:pearl, 2)
+  expect linked_stop(game, blunder) == Stop { car: 0, floor: 8 }
+  expect foreseen_winner(game, blunder) == :gold
+  expect shortlist(game) == game.moves().filter(move => move != blunder)
+}
+
 test "a position that has come up often is avoided" {
   game = played([:drive(:rose, 2)])
   usual = choose(game, :concierge, [], 1) else panic("there's no move")
