@@ -56,6 +56,12 @@ pub fn choose(game: Game, skill: Skill, earlier: [Game], seed: Int) -> Move? {
     every other in game.moves() { wins(game, other, game.turn.rival()) }
   }
 
+  // It plays at the strength that it's given: looking that many turns ahead, no move on its
+  // shortlist beats this one by as much as its whim.
+  claim if result is some(move) {
+    every other in shortlist(game) { is_as_good(game, skill, earlier, move, other) }
+  }
+
   candidates = shortlist(game)
   if candidates.is_empty() { return none }
   candidates[best_index(game, candidates, skill, earlier, seed)]
@@ -68,6 +74,10 @@ spec fn wins(game: Game, move: Move, crew: Crew) -> Bool {
 // The moves that win, or else those that don't hand over the game, or else all of them.
 fn shortlist(game: Game) -> List<Move> {
   claim every move in result { linked_stop(game, move) called }
+
+  // Unless it can win at once, it leaves out no move that keeps the game going.
+  claim game.moves().any(move => wins(game, move, game.turn))
+    or every move in game.moves() { result.has(move) or wins(game, move, game.turn.rival()) }
 
   moves = game.moves()
   var winning = List<Move>(), safe = List<Move>()
@@ -104,12 +114,18 @@ fn arrivals(game: Game, crew: Crew, stop: Stop) -> Int {
 }
 
 fn best_index(game: Game, moves: [Move], skill: Skill, earlier: [Game], seed: Int) -> Int {
-  require not moves.is_empty()
+  proved require not moves.is_empty() and every move in moves { game.allows(move) }
   claim 0 <= result < moves.size
+  claim every other in moves { is_as_good(game, skill, earlier, moves[result], other) }
 
   var rng = random.stream(seed, earlier.size)
   var best = 0, best_rating = -2 * search.victory
   for index, move in moves {
+    invariant best_rating >= -2 * search.victory
+    invariant every other in moves[..index] { merit(game, skill, earlier, other) <= best_rating }
+    invariant best_rating == -2 * search.victory
+      or best_rating < merit(game, skill, earlier, moves[best]) + skill.whim
+
     next = game.after(move)
     repeats = earlier.count(position => looks_the_same(position, next))
     bias = rng.below(skill.whim) - repeats * repeat_penalty
@@ -119,6 +135,18 @@ fn best_index(game: Game, moves: [Move], skill: Skill, earlier: [Game], seed: In
   }
 
   best
+}
+
+// The second case is a move that's too poor to be rated, as it repeats a position some 400 times.
+spec fn is_as_good(game: Game, skill: Skill, earlier: [Game], move: Move, other: Move) -> Bool {
+  merit(game, skill, earlier, move) + skill.whim > merit(game, skill, earlier, other)
+    or merit(game, skill, earlier, other) <= -2 * search.victory
+}
+
+spec fn merit(game: Game, skill: Skill, earlier: [Game], move: Move) -> Int {
+  next = game.after(move)
+  -search.worth(next, skill.depth - 1)
+    - repeat_penalty * earlier.count(position => looks_the_same(position, next))
 }
 
 fn looks_the_same(first: Game, second: Game) -> Bool {

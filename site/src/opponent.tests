@@ -73,6 +73,12 @@ test "a position that has come up often is avoided" {
   expect choose(game, :concierge, List.filled(20, game.after(usual)), 1) != usual
 }
 
+test "the three strengths look 1, 3 and 6 turns ahead, and no whim is worth half a guest" {
+  expect Skill.all.map(skill => skill.depth) == [1, 3, 6]
+  expect Skill.all.all(skill => 0 < skill.whim < 50)
+  expect Skill.manager.whim < Skill.concierge.whim < Skill.bellhop.whim
+}
+
 // The rating without alpha-beta's shortcuts.
 fn plain_rating(game: Game, depth: Int) -> Int {
   if depth == 0 or game.winner() is not none { return search.rate(game, depth, -99_999, 99_999) }

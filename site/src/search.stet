@@ -1,6 +1,6 @@
 // Looks ahead through both crews' moves, to judge who is better placed.
 import ./building { Car, Crew, cars, owner, roof }
-import ./game { Game }
+import ./game { Game, Move, is_never_stuck }
 import ./rigging { longest_drive }
 
 // Ratings are in hundredths of a guest.
@@ -11,6 +11,9 @@ pub const victory = 10_000
 // This is alpha-beta search: a rating outside `low` to `high` is cut off at that limit, since one
 // of the crews already has something better.
 pub fn rate(game: Game, depth: Int, low: Int, high: Int) -> Int {
+  require depth >= 0
+  claim min(worth(game, depth), high) <= result <= max(worth(game, depth), low)
+
   if game.winner() is some(winner) {
     // The depth that's left makes a quick win better than a slow one.
     return if winner == game.turn { victory + depth } else { -victory - depth }
@@ -20,8 +23,13 @@ pub fn rate(game: Game, depth: Int, low: Int, high: Int) -> Int {
     return prospects(game, game.turn) - prospects(game, game.turn.rival())
   }
 
+  proof is_never_stuck(game)
+  moves = game.moves()
   var best = low
-  for move in game.moves() {
+  for index, move in moves {
+    invariant min(best_of(game, depth, moves[..index]), high) <= best or index == 0
+    invariant best <= max(best_of(game, depth, moves), low)
+
     best = max(best, -rate(game.after(move), depth - 1, -high, -best))
     if best >= high { break }
   }
@@ -29,14 +37,49 @@ pub fn rate(game: Game, depth: Int, low: Int, high: Int) -> Int {
   best
 }
 
+// The rating that comes of trying every line of play, with no shortcuts.
+pub spec fn worth(game: Game, depth: Int) -> Int {
+  decreases (max(depth, 0), 1, 0)
+  claim -victory - max(depth, 0) <= result <= victory + max(depth, 0)
+
+  if game.winner() is some(winner) {
+    return if winner == game.turn { victory + max(depth, 0) } else { -victory - max(depth, 0) }
+  }
+
+  if depth <= 0 {
+    return prospects(game, game.turn) - prospects(game, game.turn.rival())
+  }
+
+  best_of(game, depth, game.moves())
+}
+
+spec fn best_of(game: Game, depth: Int, moves: [Move]) -> Int {
+  decreases (max(depth, 0), 0, moves.size)
+  claim -victory - max(depth, 0) <= result <= victory + max(depth, 0)
+  claim every move in moves {
+    depth <= 0 or not game.allows(move) or result >= -worth(game.after(move), depth - 1)
+  }
+
+  last = moves.last() else return -victory - max(depth, 0)
+  others = best_of(game, depth, moves[..moves.size - 1])
+  if depth <= 0 or not game.allows(last) { return others }
+  max(others, -worth(game.after(last), depth - 1))
+}
+
 // How well a crew's own guests are placed, whatever the other crew's are doing.
 pub fn prospects(game: Game, crew: Crew) -> Int {
+  claim never panics
+  claim 0 <= result < victory / 2
+
   game.score(crew) * guest_on_roof + cars.sum(car => car_prospects(game, crew, car))
 }
 
 // A guest counts for their own crew in whichever car they ride. That's what leads the search to
 // journeys in a rival's car, or on the end of a cable that the rival is about to wind.
 fn car_prospects(game: Game, crew: Crew, car: Car) -> Int {
+  claim never panics
+  claim 0 <= result <= 2 * guest_on_roof
+
   (floor, guests) = (game.floor(car), game.cabins[car].count(crew))
   cable = game.rigging.cable_of(car)
   if guests == 0 {
