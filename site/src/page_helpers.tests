@@ -7,12 +7,16 @@ import ./race { Setup }
 import ./saving { SavedRace }
 
 // Opens the page on a game in the Meridian that has had these moves.
-pub fn open_saved(moves: [Move], skill: Skill? = :concierge) -> BrowserTab {
+pub fn open_saved(moves: [Move], skill: Skill? = :concierge, seed: Int = 1) -> BrowserTab {
   tab = open_tab("/")
-  saved = SavedRace { setup: Setup { skill }, seed: 1, moves }
+  saved = SavedRace { setup: Setup { skill }, seed, moves }
   tab.store(:local, "race", json.encode(saved), is_heard: false)
   tab.reload()
   tab
+}
+
+pub fn saved_race(tab: BrowserTab) -> SavedRace {
+  json.try_decode<SavedRace>(tab.stored(:local, "race") else "") else panic("no race is saved")
 }
 
 // Starts a new game, after picking these choices in its dialog.

@@ -19,8 +19,22 @@ pub type Race {
   pub readonly game: Game,
   pub readonly turns: List<Turn> = [],
 }
+  // The turns are the true story of the game: they start from the setup, each was allowed, and
+  // each leads to the next.
+  claim position(@turns, @game, 0) == Game(@setup.hotel, @setup.first)
+  claim every index, turn in @turns {
+    turn.before.allows(turn.move)
+      and turn.before.after(turn.move) == position(@turns, @game, index + 1)
+  }
+
+// The game as it stood after this many turns.
+pub spec fn position(turns: [Turn], now: Game, count: Int) -> Game {
+  if 0 <= count < turns.size { turns[count].before } else { now }
+}
 
 pub fn Race.new(setup: Setup, seed: Int) -> Race {
+  claim result.setup == setup and result.seed == seed and result.turns.is_empty()
+
   Race { setup, seed, game: Game(setup.hotel, setup.first) }
 }
 
@@ -37,6 +51,8 @@ pub fn Race.best_move(self, skill: Skill) -> Move? {
 pub fn Race.play(edit self, move: Move) -> Bool {
   claim result == (old @game).allows(move)
   claim if result { @game == (old @game).after(move) } else { identical(self, old self) }
+  claim if result { @turns == old @turns + [Turn { before: old @game, move }] }
+  claim @setup == old @setup and @seed == old @seed
 
   if not @game.allows(move) { return false }
   @turns.push(Turn { before: @game, move })
@@ -48,11 +64,38 @@ fn Race.last_turn_of_a_person(self) -> Int? {
   @turns.find_last_where(turn => @is_person(turn.before.turn))
 }
 
-pub fn Race.can_undo(self) -> Bool { @last_turn_of_a_person() is not none }
+pub fn Race.can_undo(self) -> Bool {
+  claim result == any turn in @turns { turn.before.turn == :gold or @setup.skill is none }
+
+  @last_turn_of_a_person() is not none
+}
 
 // Takes back the last move that a person made, and the page's reply to it.
 pub fn Race.undo(edit self) {
+  claim if not (old self).can_undo() { identical(self, old self) }
+  claim @setup == old @setup and @seed == old @seed
+
+  // It goes back to a person's turn in the game that was played, and only the page has moved since.
+  claim if (old self).can_undo() {
+    @turns.size < (old @turns).size
+      and @turns == (old @turns)[..@turns.size]
+      and @game == (old @turns)[@turns.size].before
+      and @is_person(@game.turn)
+      and every turn in (old @turns)[@turns.size + 1..] { not @is_person(turn.before.turn) }
+  }
+
   index = @last_turn_of_a_person() else return
   @game = @turns[index].before
   @turns.truncate(index)
+}
+
+// Undo gives back the very race that a person moved in, whether or not the page has replied.
+pub fn undo_gives_the_race_back(race: Race, move: Move, reply: Move?) -> Bool {
+  claim result
+
+  var later = copy race
+  if not race.is_person(race.game.turn) or not later.play(move) { return true }
+  if reply is some(answer) and not later.is_person(later.game.turn) { _ = later.play(answer) }
+  later.undo()
+  later == race
 }

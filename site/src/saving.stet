@@ -2,7 +2,7 @@
 // rules, so nothing that's been saved can put the hotel in a state that the rules forbid.
 import json { Json }
 import ./game { Move }
-import ./race { Race, Setup }
+import ./race { Race, Setup, position }
 
 pub data SavedRace { setup: Setup, seed: Int, moves: List<Move> }
 
@@ -14,10 +14,46 @@ pub fn pack(race: Race) -> SavedRace {
 
 // It stops at the first move that isn't allowed.
 pub fn unpack(saved: SavedRace) -> Race {
+  claim result.setup == saved.setup and result.seed == saved.seed
+  claim result.turns.size <= saved.moves.size
+  claim every index, turn in result.turns { turn.move == saved.moves[index] }
+  claim if saved.moves.get(result.turns.size) is some(move) { not result.game.allows(move) }
+
   var race = Race(saved.setup, saved.seed)
-  for move in saved.moves {
+  for done, move in saved.moves {
+    invariant race.setup == saved.setup and race.seed == saved.seed and race.turns.size == done
+    invariant every index, turn in race.turns { turn.move == saved.moves[index] }
+
     if not race.play(move) { break }
   }
 
   race
+}
+
+// A save and a reload give back the very race: its setup, its seed, its position and its past.
+pub proof fn reload_gives_the_race_back(race: Race) {
+  claim unpack(pack(race)) == race
+
+  spec again = unpack(pack(race))
+  prove every count in 0..=again.turns.size {
+    position(again.turns, again.game, count) == position(race.turns, race.game, count)
+  } by {
+    same_moves_give_same_game(race, again, count)
+  }
+
+  prove again.turns.size == race.turns.size
+  prove every index, turn in again.turns { turn == race.turns[index] }
+}
+
+proof fn same_moves_give_same_game(race: Race, again: Race, count: Int) {
+  require again.setup == race.setup and 0 <= count <= again.turns.size <= race.turns.size
+  require every index, turn in again.turns { turn.move == race.turns[index].move }
+
+  claim position(again.turns, again.game, count) == position(race.turns, race.game, count)
+
+  if count > 0 { same_moves_give_same_game(race, again, count - 1) }
+}
+
+pub proof fn text_reads_back(saved: SavedRace) {
+  claim json.try_decode<SavedRace>(json.encode(saved)) == saved
 }

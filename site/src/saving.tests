@@ -1,5 +1,8 @@
 import test_tabs { css, open_tab, wait }
-import ./page_helpers { car_floors, make_move, open_saved, open_with_friend, start_game }
+import ./page_helpers {
+  car_floors, make_move, open_saved, open_with_friend, play_and_wait_for_reply, saved_race,
+  start_game,
+}
 
 with test_tabs
 
@@ -14,6 +17,30 @@ test "a reload keeps the game, its setup and what can be undone" {
   tab.click("Undo")
   tab.reload()
   expect car_floors(tab) == [4.0, 4.0, 4.0, 2.0, 0.0, 4.0] and tab.is_visible("Jade's turn")
+}
+
+test "the page gives the same reply after Undo, and after a reload" {
+  tab = open_tab("/")
+  start_game(tab, ["Bellhop"])
+  play_and_wait_for_reply(tab, "Drive B to floor 4")
+  first = saved_race(tab)
+  expect first.moves.size == 2 and first.seed != 0
+  for is_reloaded in [false, true] {
+    tab.click("Undo")
+    if is_reloaded { tab.reload() }
+    wait(1s)
+    expect saved_race(tab) == SavedRace { ..first, moves: [] }
+    play_and_wait_for_reply(tab, "Drive B to floor 4")
+    expect saved_race(tab) == first
+  }
+}
+
+test "a new game is saved before anyone moves, and has new luck" {
+  tab = open_saved([:drive(:rose, 2), :drive(:iris, -1)], seed: 1)
+  start_game(tab, ["The Belvedere", "Manager"])
+  saved = saved_race(tab)
+  expect saved.setup == Setup { hotel: :belvedere, first: :gold, skill: :manager }
+  expect saved.moves.is_empty() and saved.seed != 1
 }
 
 test "the page still replies after a reload in the middle of your move" {
