@@ -25,6 +25,8 @@ pub fn Journey.borrows(self, leg: Leg) -> Bool {
 
 // How far the other crew lifts the guest, less how far it lowers them.
 fn Journey.floors_borrowed(self) -> Int {
+  claim result <= 0 or any leg in @legs { @borrows(leg) }
+
   @legs.sum(leg => if leg is :ride(_, from, to, driver) and driver != @guest.crew {
     to - from
   } else {
@@ -36,6 +38,21 @@ fn Journey.floors_borrowed(self) -> Int {
 // a careful rival and then a hasty one, and prefers a journey that borrows the rival's moves.
 // `positions` is the game so far, and `skill` is how the crew itself plays.
 pub fn plan(positions: [Game], crew: Crew, skill: Skill, seed: Int) -> Journey? {
+  spec seen = completed_journeys(forecast(positions, crew, skill, :careful, seed), crew)
+    + completed_journeys(forecast(positions, crew, skill, :hasty, seed), crew)
+
+  // It gives one of the journeys that it has seen, if there are any.
+  claim if result is some(journey) {
+    seen.has(journey) and journey.guest.crew == crew
+  } else {
+    seen.is_empty()
+  }
+
+  // If the rival's moves help any of them, then they help this one.
+  claim if seen.any(journey => journey.floors_borrowed() > 0) {
+    result is some(journey) and journey.floors_borrowed() > 0
+  }
+
   var journeys = List<Journey>()
   for manner in Manner.all {
     journeys.append(completed_journeys(forecast(positions, crew, skill, manner, seed), crew))
@@ -49,8 +66,18 @@ pub fn plan(positions: [Game], crew: Crew, skill: Skill, seed: Int) -> Journey? 
 
 // The game's last position, and those that would follow it.
 fn forecast(positions: [Game], crew: Crew, skill: Skill, manner: Manner, seed: Int) -> List<Game> {
+  // It starts from the game as it stands, and counts on no move that the rules forbid.
+  claim result.first() == positions.last()
+  claim every turn in 1..result.size { leads_to(result[turn - 1], result[turn]) }
+
   var line: List<Game> = positions
   for turn in 0..turns_ahead {
+    invariant line.size >= positions.size and line[..positions.size] == positions
+    invariant positions.is_empty() == line.is_empty()
+    invariant every index in max(positions.size, 1)..line.size {
+      leads_to(line[index - 1], line[index])
+    }
+
     // The manager's search is too slow to repeat on every turn, so it's kept for the first reply.
     own_skill = if skill == :manager and turn >= 2 { Skill.concierge } else { skill }
     game = line.last() else break
@@ -66,8 +93,14 @@ fn forecast(positions: [Game], crew: Crew, skill: Skill, manner: Manner, seed: I
   line[max(positions.size - 1, 0)..]
 }
 
+spec fn leads_to(before: Game, after: Game) -> Bool {
+  after.last_move is some(move) and before.allows(move) and before.after(move) == after
+}
+
 // The journeys of a crew's guests that end on the roof during this line of play, earliest first.
 fn completed_journeys(line: [Game], crew: Crew) -> List<Journey> {
+  claim every journey in result { journey.guest.crew == crew }
+
   var journeys = List<Journey>()
   for turn in 1..line.size {
     for car in cars {

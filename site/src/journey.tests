@@ -47,6 +47,41 @@ test "a plan runs without a gap from where its guest is to the roof" (hotel: Hot
   expect floor == roof and journey.guest.crew == :jade
 }
 
+test "a later journey that borrows a move is preferred to an earlier one that doesn't" {
+  line = line_of([:drive(:pearl, -1), :drive(:iris, -2)])
+  seen = Manner.all.map(manner => {
+    completed_journeys(forecast(line, :jade, :concierge, manner, 1), :jade)
+      .map(journey => journey.floors_borrowed())
+  })
+
+  expect seen == [[0], [0, 2]]
+  expect plan(line, :jade, :concierge, 1)?.legs == [
+    :ride(4, 0, 4, :jade), :rehang(4, :rose), :ride(4, 4, 6, :gold), :cross(4, 2, 6),
+    :ride(2, 6, 8, :jade),
+  ]
+}
+
+test "the floors that the rival lowers a guest count against those that it lifts them" {
+  legs: List<Leg> = [
+    :ride(4, 0, 4, :jade), :ride(4, 4, 0, :gold), :ride(4, 0, 6, :gold), :ride(4, 6, 8, :jade),
+  ]
+  expect Journey { guest: Guest { crew: :jade, number: 1 }, legs }.floors_borrowed() == 2
+}
+
+test "the first reply in a forecast is the one that the page would make" {
+  // The three strengths all differ here.
+  past = line_of([:drive(:pearl, 1), :drive(:rose, 2)])
+  for manner in Manner.all {
+    replies = Skill.all.map(skill => {
+      line = forecast(past, :jade, skill, manner, 7)
+      expect line[2].last_move == opponent.choose(line[1], skill, past + [line[1]], 7)
+      line[2].last_move
+    })
+
+    expect Set.of(replies).size == 3
+  }
+}
+
 test "the page finds journeys that borrow moves in real play" {
   var positions: List<Game> = [played([])], borrowed = 0
   while positions.last() is some(game)
