@@ -2,9 +2,15 @@
 import ./building { Car, Crew, Floor, cars, lobby, roof }
 import ./cabin { Guest }
 import ./game { Game }
+import ./hotel { Hotel }
+import ./itinerary {
+  Spot, are_sound, end_of, gets_to_the_roof, is_followed, is_played, leads_to,
+  riders_get_out_at_the_roof, spot_of, step,
+}
 import ./opponent { Skill }
 import ./rigging { Cable }
 import ./search
+import ./whereabouts { no_guest_jumps, place_of }
 
 const turns_ahead = 14
 
@@ -48,6 +54,11 @@ pub fn plan(positions: [Game], crew: Crew, skill: Skill, seed: Int) -> Journey? 
     seen.is_empty()
   }
 
+  // It runs without a gap from where its guest is now to the roof, and crosses only by a bridge.
+  claim if result is some(journey) {
+    positions.last() is some(now) and gets_to_the_roof(now, journey)
+  }
+
   // If the rival's moves help any of them, then they help this one.
   claim if seen.any(journey => journey.floors_borrowed() > 0) {
     result is some(journey) and journey.floors_borrowed() > 0
@@ -68,7 +79,7 @@ pub fn plan(positions: [Game], crew: Crew, skill: Skill, seed: Int) -> Journey? 
 fn forecast(positions: [Game], crew: Crew, skill: Skill, manner: Manner, seed: Int) -> List<Game> {
   // It starts from the game as it stands, and counts on no move that the rules forbid.
   claim result.first() == positions.last()
-  claim every turn in 1..result.size { leads_to(result[turn - 1], result[turn]) }
+  claim is_played(result)
 
   var line: List<Game> = positions
   for turn in 0..turns_ahead {
@@ -93,19 +104,23 @@ fn forecast(positions: [Game], crew: Crew, skill: Skill, manner: Manner, seed: I
   line[max(positions.size - 1, 0)..]
 }
 
-spec fn leads_to(before: Game, after: Game) -> Bool {
-  after.last_move is some(move) and before.allows(move) and before.after(move) == after
-}
-
 // The journeys of a crew's guests that end on the roof during this line of play, earliest first.
 fn completed_journeys(line: [Game], crew: Crew) -> List<Journey> {
-  claim every journey in result { journey.guest.crew == crew }
+  proved require is_played(line)
+  claim are_sound(line, crew, result)
 
   var journeys = List<Journey>()
   for turn in 1..line.size {
+    invariant are_sound(line, crew, journeys)
+
     for car in cars {
+      invariant are_sound(line, crew, journeys)
+
       if line[turn].floor(car) != roof { continue }
       for guest in line[turn - 1].cabins[car].guests() {
+        invariant are_sound(line, crew, journeys)
+
+        proof riders_get_out_at_the_roof(line[turn - 1], line[turn], car, guest)
         if guest.crew == crew { journeys.push(follow(guest, line[..turn + 1])) }
       }
     }
@@ -115,8 +130,16 @@ fn completed_journeys(line: [Game], crew: Crew) -> List<Journey> {
 }
 
 fn follow(guest: Guest, line: [Game]) -> Journey {
+  proved require is_played(line) and line.size > 1
+  proved require place_of(line[line.size - 2], guest) is :riding(_)
+  proved require place_of(line[line.size - 1], guest) == :terrace
+  claim result.guest == guest and gets_to_the_roof(line[0], result)
+
   var legs = List<Leg>()
   for turn in 1..line.size {
+    invariant is_followed(line[0], line[turn - 1], guest, legs)
+    invariant turn < line.size or place_of(line[0], guest) != :terrace
+
     if leg_between(line[turn - 1], line[turn], guest) is some(leg) { extend(edit legs, leg) }
   }
 
@@ -124,6 +147,22 @@ fn follow(guest: Guest, line: [Game]) -> Journey {
 }
 
 fn leg_between(before: Game, after: Game, guest: Guest) -> Leg? {
+  proved require leads_to(before, after)
+  claim after.hotel == before.hotel
+  claim match (place_of(before, guest), place_of(after, guest)) {
+    (:riding(_), :riding(_)) => if result is some(leg) {
+      step(before.hotel, spot_of(before, guest), leg) == spot_of(after, guest)
+    } else {
+      spot_of(before, guest) == spot_of(after, guest)
+    }
+    (:riding(car), :terrace) => result is some(leg)
+      and step(before.hotel, spot_of(before, guest), leg) == Spot { car, floor: roof }
+    (:queue, :riding(car)) => result is none and after.floor(car) == lobby
+    (:queue, :queue) | (:terrace, :terrace) => result is none
+    else => false
+  }
+
+  proof if after.last_move is some(move) { no_guest_jumps(before, move, guest) }
   car = try before.car_with(guest)
   (floor, cable) = (before.floor(car), after.rigging.cable_of(car))
   if after.floor(car) != floor { return :ride(car, floor, after.floor(car), before.turn) }
@@ -134,6 +173,12 @@ fn leg_between(before: Game, after: Game, guest: Guest) -> Leg? {
 
 // Several drives by one crew in one direction make a single leg.
 fn extend(edit legs: List<Leg>, leg: Leg) {
+  claim every hotel: Hotel, start: Spot {
+    if end_of(hotel, start, old legs) is some(spot) and step(hotel, spot, leg) is some(end) {
+      end_of(hotel, start, legs) == end
+    }
+  }
+
   if leg is :ride(car, middle, to, driver)
       and legs.last() is some(:ride(_, from, _, last_driver))
       and driver == last_driver

@@ -1,6 +1,5 @@
 import ./game { Move }
 import ./helpers { played, wandered }
-import ./hotel { Hotel }
 
 fn line_of(moves: [Move]) -> List<Game> {
   List.filled_by(moves.size + 1, turn => played(moves[..turn]))
