@@ -6,13 +6,20 @@ import ./controls { Controls }
 import ./dragging
 import ./finale { Result }
 import ./help { Help }
+import ./journey
 import ./logbook { Logbook }
 import ./new_game { NewGame }
 import ./news { News }
+import ./opponent
 import ./plan { Notebook }
+import ./race { Race }
 import ./scores { Scores }
 import ./session
 import ./stage
+
+// No handler or task picks a strength of its own, or has the page play the hint.
+claim never uses opponent.choose except [Race.reply, Race.plan, session.hint]
+claim never uses journey.plan except [Race.plan]
 
 type Action = undo | hint | new_game | help | let_go
 

@@ -17,13 +17,13 @@ task make_plan {
   restart on session.race
 
   @plan = :pending
-  skill = session.race.setup.skill else return
-  if session.is_pages_turn or session.race.turns.is_empty() { return }
+  if session.race.setup.skill is none or session.is_pages_turn or session.race.turns.is_empty() {
+    return
+  }
 
   // Planning can take a moment, which would show as a stutter in a moving car.
   while stage.is_moving { await sleep(50ms) }
-  found = journey.plan(session.race.positions(), :jade, skill, session.race.seed)
-  @plan = if found is some(trip) { :found(trip) } else { :no_way }
+  @plan = if session.race.plan() is some(trip) { :found(trip) } else { :no_way }
 }
 
 pub view Notebook(race: Race, skill: Skill) {

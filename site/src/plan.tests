@@ -1,6 +1,9 @@
-import test_tabs { css, open_tab, wait }
+import test_tabs { BrowserTab, css, open_tab, wait }
 import ./cabin { Guest }
-import ./page_helpers { car_floors, open_saved, open_with_friend, play_and_wait_for_reply }
+import ./game { Game }
+import ./page_helpers {
+  car_floors, open_saved, open_with_friend, play_and_wait_for_reply, saved_race,
+}
 
 with test_tabs
 
@@ -50,4 +53,47 @@ test "each kind of leg is put in words" {
     "Wait while D takes the Iris cable",
     "Ride D up to the roof",
   ]
+}
+
+test "through a whole game, the chosen strength makes each reply and each plan" {
+  set_time_limit(120s)
+  for skill in Skill.all {
+    tab = open_saved([], skill: skill, seed: 7)
+    tab.set_frame_rate(2)
+    tab.click("Bell")
+    expect tab.texts(css(".notebook h2")) == ["The {skill.name}'s plan"]
+
+    var game = Game(:meridian, :gold), plans_shown = 0
+    var positions: List<Game> = [game]
+    while opponent.choose(game, if game.turn == :gold { :concierge } else { skill }, positions, 7)
+        is some(move) {
+      before = copy game
+      game = game.after(move)
+      positions.push(game)
+      if before.turn == :gold {
+        tab.click(words.command(before, move))
+        wait(10s)
+      }
+
+      expect saved_race(tab).moves[positions.size - 2] == move
+      if before.turn == :gold or game.winner() is not none { continue }
+      expect_checked_stop(tab, before, game)
+      trip = journey.plan(positions, :jade, skill, 7)
+      expect tab.texts(css(".notebook li"))
+        == (trip.map(found => found.legs.map(leg => describe(found, leg))) else [])
+      expect tab.is_visible("It sees no quick way to the roof just now.") == (trip is none)
+      if trip is not none { plans_shown += 1 }
+    }
+
+    expect game.winner() is not none and plans_shown >= 5
+    tab.close()
+  }
+}
+
+// The page names whichever of Gold's cars its last move has shifted, and no other.
+fn expect_checked_stop(tab: BrowserTab, before: Game, after: Game) {
+  moved = [0, 1, 2].filter(car => after.floor(car) != before.floor(car))
+  expect tab.texts(css(".check")) == moved.map(car => {
+    "It checked that your car {words.letter(car)} would stop at {words.place(after.floor(car))}."
+  })
 }

@@ -1,8 +1,9 @@
 // A game together with its past.
 import json { Json }
 import ./building { Crew }
-import ./game { Game, Move }
+import ./game { Game, Move, is_never_stuck }
 import ./hotel { Hotel }
+import ./journey { Journey }
 import ./opponent { Skill }
 
 // The page plays Jade with this `skill`. If that's none, a second person does.
@@ -40,11 +41,39 @@ pub fn Race.new(setup: Setup, seed: Int) -> Race {
 
 pub fn Race.is_person(self, crew: Crew) -> Bool { crew == :gold or @setup.skill is none }
 
-pub fn Race.positions(self) -> List<Game> { @turns.map(turn => turn.before) + [@game] }
+pub fn Race.positions(self) -> List<Game> {
+  claim result.size == @turns.size + 1
+  claim every count, game in result { game == position(@turns, @game, count) }
 
-// The seed makes this the same each time that it's asked, so taking a move back gives no new luck.
-pub fn Race.best_move(self, skill: Skill) -> Move? {
-  opponent.choose(@game, skill, @positions(), @seed)
+  @turns.map(turn => turn.before) + [@game]
+}
+
+// The page's move, if it's the page's turn. The seed makes this the same each time that it's asked,
+// so taking a move back gives no new luck.
+pub fn Race.reply(self) -> Move? {
+  claim (result is none) == (@is_person(@game.turn) or @game.winner() is not none)
+  claim if result is not none {
+    @setup.skill is some(skill) and result == opponent.choose(@game, skill, @positions(), @seed)
+  }
+
+  proof is_never_stuck(@game)
+  if @is_person(@game.turn) { return none }
+  opponent.choose(@game, try @setup.skill, @positions(), @seed)
+}
+
+// A hint is the manager's move, whoever the rival is.
+pub fn Race.hint(self) -> Move? { opponent.choose(@game, :manager, @positions(), @seed) }
+
+// The journey that the page has in mind for one of its guests.
+pub fn Race.plan(self) -> Journey? {
+  claim result
+    == if @setup.skill is some(skill) {
+      journey.plan(@positions(), :jade, skill, @seed)
+    } else {
+      none
+    }
+
+  journey.plan(@positions(), :jade, try @setup.skill, @seed)
 }
 
 // Returns false, and changes nothing, if the rules don't allow the move.

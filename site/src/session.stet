@@ -40,7 +40,7 @@ pub fn aim(move: Move?) { @pointed = @choices.first_where(choice => choice == mo
 pub fn hint() {
   if @choices.is_empty() { return }
   @pointed = none
-  @hinted = @race.best_move(:manager)
+  @hinted = @race.hint()
 }
 
 fn new_race(setup: Setup) -> Race { Race(setup, Random.below(1_000_000)) }
@@ -93,6 +93,5 @@ task reply {
   restart on @race.seed
 
   await sleep(pause_before_reply)
-  skill = @race.setup.skill else return
-  make(@race.best_move(skill) else return)
+  make(@race.reply() else return)
 }
