@@ -118,6 +118,14 @@ test "the bridges are drawn on their own floors, across the shafts that they ser
   expect decks == ["M 40 593 h 700", "M 128 473 h 524", "M 40 353 h 244", "M 496 353 h 244"]
 }
 
+test "the Belvedere's bridges are where a saved game expects them" {
+  tab = open_tab("/")
+  start_game(tab, ["The Belvedere"])
+  expect (tab.attribute(css(".board"), "aria-label") else "").ends_with(
+    "Bridges join B to E on floor 2, A to C on floor 4, D to F on floor 4, C to D on floor 5, A to F on floor 6."
+  )
+}
+
 test "the page fits a small phone" {
   tab = open_saved([:drive(:rose, 2), :transfer(5, 1)])
   tab.resize(360, 700)

@@ -1,6 +1,6 @@
 import test_tabs { css, open_tab, wait }
 import ./helpers { neck_and_neck }
-import ./page_helpers { car_floors, guest_places, make_move, open_saved }
+import ./page_helpers { car_floors, guest_places, make_move, open_saved, saved_race }
 
 with test_tabs
 
@@ -26,6 +26,12 @@ test "the page takes a win that you leave it, and Undo reopens the game" {
   tab.click("Undo")
   wait(1s)
   expect tab.is_visible("Your turn") and tab.count(css(".result")) == 0
+}
+
+test "Play again keeps the rival that was chosen" {
+  tab = open_saved(neck_and_neck() + [:drive(:rose, 2)], skill: :manager)
+  tab.click("Play again")
+  expect saved_race(tab).moves.is_empty() and saved_race(tab).setup.skill == :manager
 }
 
 test "a dead heat is explained" {

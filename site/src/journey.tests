@@ -26,6 +26,15 @@ test "a journey shows a change of cable, and being sent down isn't borrowing" {
   expect not journey.legs.any(leg => journey.borrows(leg))
 }
 
+test "a climb is split into legs where its driver changes" {
+  line = line_of([
+    :drive(:pearl, 1), :drive(:iris, -1), :drive(:rose, 1), :drive(:pearl, 1), :drive(:rose, 1),
+    :drive(:pearl, 2),
+  ])
+  [journey] = completed_journeys(line, :gold) else panic("one of Gold's guests should arrive")
+  expect journey.legs == [:ride(0, 4, 5, :gold), :ride(0, 5, 8, :jade)]
+}
+
 test "a plan runs without a gap from where its guest is to the roof" (hotel: Hotel, picks: [u8]) {
   game = wandered(hotel, picks)
   journey = plan([game], :jade, :concierge, 1) else return

@@ -18,6 +18,7 @@ test "the plan is listed and drawn, until it's switched off" {
   tab = open_tab("/")
   play_and_wait_for_reply(tab, "Drive B to floor 4")
   expect tab.texts(css(".notebook li")) == ["Ride F up to the roof"]
+  expect tab.texts(css(".traveler")) == ["It plans for its guest in F to:"]
   expect tab.attribute(css(".route path"), "d") == "M 706 328 L 706 208"
   tab.click("Show the page's plan")
   expect tab.count(css(".notebook li")) == 0 and tab.count(css(".route")) == 0
@@ -39,6 +40,25 @@ test "a guest who has stowed away in your car is planned to ride on your move" {
   expect tab.texts(css(".notebook p")) == ["It plans for its guest in B to:"]
   expect tab.texts(css(".notebook .borrowed")) == ["Ride B up to the roof, borrowing your move"]
   expect tab.attribute(css(".route .gold"), "d") == "M 162 448 L 162 208"
+}
+
+test "a journey of several legs is drawn leg by leg, with just the borrowed one in gold" {
+  tab = open_saved([:drive(:pearl, -1), :drive(:iris, -2)])
+  wait(100ms)
+  expect tab.texts(css(".traveler")) == ["It plans for a guest from the lobby to:"]
+  expect tab.count(css(".notebook li")) == 5
+  expect tab.texts(css(".notebook .borrowed")) == ["Ride E up to floor 6, borrowing your move"]
+  drawn = [1, 2, 3, 4].map(n => {
+    path = css(".route path:nth-of-type({n})")
+    "{tab.attribute(path, "class") else ""} {tab.attribute(path, "d") else ""}"
+  })
+
+  expect drawn == [
+    "jade M 618 688 L 618 448",
+    "gold M 618 448 L 618 328",
+    "jade M 618 328 L 250 328",
+    "jade M 250 328 L 250 208",
+  ]
 }
 
 test "each kind of leg is put in words" {

@@ -1,5 +1,7 @@
 import test_tabs { css, open_tab, wait }
-import ./helpers { neck_and_neck }
+import ./helpers { neck_and_neck, played }
+import ./opponent { Skill }
+import ./words
 import ./page_helpers {
   car_floors, open_saved, open_with_friend, make_move, play_and_wait_for_reply, start_game,
 }
@@ -79,6 +81,19 @@ test "a hint shows the winning move, and doesn't make it" {
     == ["Hint: B climbs to the roof, and D sinks to floor 4. A Gold guest arrives."]
   expect tab.attribute(css("button.aimed"), "aria-label") == "Drive B to the roof"
   expect car_floors(tab)[1] == 4.0
+}
+
+test "a hint is the manager's move, even against the bellhop" {
+  moves: List<Move> = [:drive(:rose, 2), :drive(:iris, -2)]
+  tab = open_saved(moves, skill: :bellhop)
+  positions = [0, 1, 2].map(count => played(moves[..count]))
+  advice = Skill.all.map(
+    skill => opponent.choose(positions[2], skill, positions, 1) else panic("there's no move")
+  )
+  expect Set.of(advice).size == 3
+  tab.click("Hint")
+  expect tab.attribute(css("button.aimed"), "aria-label")
+    == words.command(positions[2], advice[Int(Skill.manager)])
 }
 
 test "a hint goes once any move is made, and there's none on the page's turn" {
