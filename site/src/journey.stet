@@ -83,8 +83,6 @@ fn forecast(positions: [Game], crew: Crew, skill: Skill, manner: Manner, seed: I
 
   var line: List<Game> = positions
   for turn in 0..turns_ahead {
-    invariant line.size >= positions.size and line[..positions.size] == positions
-    invariant positions.is_empty() == line.is_empty()
     invariant every index in max(positions.size, 1)..line.size {
       leads_to(line[index - 1], line[index])
     }
@@ -111,15 +109,9 @@ fn completed_journeys(line: [Game], crew: Crew) -> List<Journey> {
 
   var journeys = List<Journey>()
   for turn in 1..line.size {
-    invariant are_sound(line, crew, journeys)
-
     for car in cars {
-      invariant are_sound(line, crew, journeys)
-
       if line[turn].floor(car) != roof { continue }
       for guest in line[turn - 1].cabins[car].guests() {
-        invariant are_sound(line, crew, journeys)
-
         proof riders_get_out_at_the_roof(line[turn - 1], line[turn], car, guest)
         if guest.crew == crew { journeys.push(follow(guest, line[..turn + 1])) }
       }
@@ -138,7 +130,6 @@ fn follow(guest: Guest, line: [Game]) -> Journey {
   var legs = List<Leg>()
   for turn in 1..line.size {
     invariant is_followed(line[0], line[turn - 1], guest, legs)
-    invariant turn < line.size or place_of(line[0], guest) != :terrace
 
     if leg_between(line[turn - 1], line[turn], guest) is some(leg) { extend(edit legs, leg) }
   }

@@ -82,7 +82,6 @@ fn shortlist(game: Game) -> List<Move> {
   moves = game.moves()
   var winning = List<Move>(), safe = List<Move>()
   for index, move in moves {
-    invariant every checked in moves[..index] { linked_stop(game, checked) called }
     invariant winning == moves[..index].filter(other => wins(game, other, game.turn))
     invariant safe == moves[..index].filter(other => game.after(other).winner() is none)
 
@@ -121,7 +120,6 @@ fn best_index(game: Game, moves: [Move], skill: Skill, earlier: [Game], seed: In
   var rng = random.stream(seed, earlier.size)
   var best = 0, best_rating = -2 * search.victory
   for index, move in moves {
-    invariant best_rating >= -2 * search.victory
     invariant every other in moves[..index] { merit(game, skill, earlier, other) <= best_rating }
     invariant best_rating == -2 * search.victory
       or best_rating < merit(game, skill, earlier, moves[best]) + skill.whim

@@ -22,7 +22,6 @@ pub fn unpack(saved: SavedRace) -> Race {
   var race = Race(saved.setup, saved.seed)
   for done, move in saved.moves {
     invariant race.setup == saved.setup and race.seed == saved.seed and race.turns.size == done
-    invariant every index, turn in race.turns { turn.move == saved.moves[index] }
 
     if not race.play(move) { break }
   }
@@ -41,7 +40,6 @@ pub proof fn reload_gives_the_race_back(race: Race) {
     same_moves_give_same_game(race, again, count)
   }
 
-  prove again.turns.size == race.turns.size
   prove every index, turn in again.turns { turn == race.turns[index] }
 }
 

@@ -34,6 +34,7 @@ pub proof fn no_guest_jumps(game: Game, move: Move, guest: Guest) {
   spec next = game.after(move)
   match move {
     :drive(cable, _) => {
+      // A guest gets into a car only in the lobby, from the front of the queue.
       prove every car: Car {
         next.cabins[car].seats_of(guest) <= game.cabins[car].seats_of(guest)
           or (next.floor(car) == lobby
@@ -41,11 +42,13 @@ pub proof fn no_guest_jumps(game: Game, move: Move, guest: Guest) {
             and guest.number == game.guests_boarded(guest.crew))
       }
 
+      // They get out only at the roof.
       prove every car: Car {
         next.cabins[car].seats_of(guest) >= game.cabins[car].seats_of(guest)
           or next.floor(car) == roof
       }
 
+      // Nobody goes back to the queue, and whoever leaves it has a seat.
       prove next.guests_boarded(guest.crew) >= game.guests_boarded(guest.crew)
       prove if game.guests_boarded(guest.crew) <= guest.number < next.guests_boarded(guest.crew) {
         next.cabins[game.rigging.car_on(cable, guest.crew)].seats_of(guest) == 1
@@ -90,7 +93,7 @@ proof fn first_guests_are_all_found(game: Game, crew: Crew, count: Int) {
   claim on_terrace(game, crew, count) + cars.sum(car => seated(game, car, crew, count)) == count
 
   if count == 0 {
-    prove every car: Car { seated(game, car, crew, 0) == 0 } by { riders_have_boarded(game, car) }
+    prove every car: Car { seated(game, car, crew, 0) == 0 }
   } else {
     first_guests_are_all_found(game, crew, count - 1)
     spec place = place_of(game, Guest { crew, number: count - 1 })
