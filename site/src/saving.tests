@@ -72,3 +72,12 @@ test "two tabs each go on with their own game, and the last to move is the one t
   first.reload()
   expect car_floors(first) == [5.0, 0.0, 8.0, 8.0, 0.0, 3.0]
 }
+
+test "a move in a tab that was left open doesn't erase what was played in another" {
+  old_tab = open_with_friend()
+  tab = open_tab("/")
+  make_move(tab, "Drive B to floor 4")
+  make_move(tab, "Drive E to floor 2")
+  make_move(old_tab, "Drive A to floor 5")
+  expect saved_race(tab).moves == [:drive(:rose, 2), :drive(:iris, -1), :drive(:pearl, 1)]
+}
