@@ -1,4 +1,8 @@
-import test_tabs { css, open_tab, wait }
+import random
+import test_tabs { BrowserTab, becomes_true, css, open_tab, wait }
+import ./building { cars }
+import ./opponent { Skill }
+import ./words
 import ./page_helpers {
   car_floors, make_move, open_saved, open_with_friend, play_and_wait_for_reply, saved_race,
   start_game,
@@ -79,5 +83,82 @@ test "a move in a tab that was left open doesn't erase what was played in anothe
   make_move(tab, "Drive B to floor 4")
   make_move(tab, "Drive E to floor 2")
   make_move(old_tab, "Drive A to floor 5")
+  expect saved_race(tab).moves == [:drive(:rose, 2), :drive(:iris, -1), :drive(:pearl, 1)]
+}
+
+fn expect_race(tab: BrowserTab, race: Race) {
+  expect saved_race(tab) == pack(race)
+  expect tab.attribute(css(".board"), "aria-label") == words.description(race.game)
+  expect car_floors(tab) == cars.map(car => F64(race.game.floor(car)))
+}
+
+test "any mix of moves, Undo, reloads and new games in three tabs makes one game" {
+  set_time_limit(120s)
+  skill: Skill? = each(none, some(Skill.bellhop))
+  tabs = [open_saved([], skill: skill), open_tab("/"), open_tab("/")]
+  tabs[0].click("Bell")
+  var rng = random.new(1), race = unpack(saved_race(tabs[0]))
+  for _ in 0..40 {
+    for tab in tabs { tab.set_frame_rate(4) }
+    (tab, moves) = (tabs[rng.below(tabs.size)], race.game.moves())
+    match rng.below(12) {
+      0 => tab.reload()
+      1 => {
+        start_game(tab, [])
+        race = Race(race.setup, saved_race(tab).seed)
+      }
+      choice if choice < 4 or moves.is_empty() => {
+        tab.press("u")
+        race.undo()
+      }
+      else => {
+        move = moves[rng.below(moves.size)]
+        tab.click(words.command(race.game, move))
+        _ = race.play(move)
+        if race.reply() is some(reply) { _ = race.play(reply) }
+      }
+    }
+
+    wait(7s)
+    for other in tabs { expect_race(other, race) }
+  }
+}
+
+test "a tab that has slept through a save shows it, and doesn't save over it" {
+  for change in ["move", "undo", "reply"] {
+    tab = open_saved([:drive(:rose, 2), :drive(:iris, -1)])
+    if change == "reply" { tab.click("Drive A to floor 5") }
+
+    newer = SavedRace { ..saved_race(tab), moves: [:drive(:pearl, -2), :drive(:iris, -2)] }
+    tab.store(:local, "race", json.encode(newer), is_heard: false)
+    if change == "move" { tab.click("Drive A to floor 5") }
+    if change == "undo" { tab.click("Undo") }
+    wait(7s)
+    expect_race(tab, unpack(newer))
+    tab.close()
+  }
+}
+
+test "the page replies in the tab that moved, or in another if that one has been closed" {
+  (tab, other) = (open_saved([]), open_tab("/"))
+  tab.click("Drive B to floor 4")
+  expect becomes_true(3s, () => saved_race(tab).moves.size == 2)
+  expect car_floors(tab)[1] == 4.0
+
+  wait(3s)
+  tab.click("Drive B to floor 2")
+  tab.close()
+  wait(7s)
+  expect saved_race(other).moves.size == 4 and other.is_visible("Your turn")
+}
+
+test "a game goes on while it can't be saved, and is saved whole once it can" {
+  tab = open_saved([], skill: none)
+  tab.set_storage_full(true)
+  make_move(tab, "Drive B to floor 4")
+  make_move(tab, "Drive E to floor 2")
+  expect tab.has_text(css("body"), "couldn't be saved")
+  tab.set_storage_full(false)
+  make_move(tab, "Drive A to floor 5")
   expect saved_race(tab).moves == [:drive(:rose, 2), :drive(:iris, -1), :drive(:pearl, 1)]
 }
