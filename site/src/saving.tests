@@ -67,16 +67,6 @@ test "a save that can't be read gives a new game" {
   expect car_floors(tab) == [4.0, 0.0, 8.0, 8.0, 0.0, 4.0] and tab.is_visible("Your turn")
 }
 
-test "two tabs each go on with their own game, and the last to move is the one that's kept" {
-  first = open_with_friend()
-  second = open_tab("/")
-  make_move(first, "Drive B to floor 4")
-  make_move(second, "Drive A to floor 5")
-  expect car_floors(first) == [4.0, 4.0, 8.0, 6.0, 0.0, 4.0]
-  first.reload()
-  expect car_floors(first) == [5.0, 0.0, 8.0, 8.0, 0.0, 3.0]
-}
-
 test "a move in a tab that was left open doesn't erase what was played in another" {
   old_tab = open_with_friend()
   tab = open_tab("/")
@@ -139,6 +129,16 @@ test "a tab that has slept through a save shows it, and doesn't save over it" {
   }
 }
 
+test "the page still replies if the save that it slept through leaves it to move" {
+  tab = open_saved([])
+  tab.set_reduced_motion(true)
+  tab.click("Drive A to floor 5")
+  newer = SavedRace { ..saved_race(tab), moves: [:drive(:pearl, -2)] }
+  tab.store(:local, "race", json.encode(newer), is_heard: false)
+  wait(7s)
+  expect saved_race(tab).moves.size == 2 and saved_race(tab).moves.starts_with(newer.moves)
+}
+
 test "the page replies in the tab that moved, or in another if that one has been closed" {
   (tab, other) = (open_saved([]), open_tab("/"))
   tab.click("Drive B to floor 4")
@@ -158,6 +158,8 @@ test "a game goes on while it can't be saved, and is saved whole once it can" {
   make_move(tab, "Drive B to floor 4")
   make_move(tab, "Drive E to floor 2")
   expect tab.has_text(css("body"), "couldn't be saved")
+  tab.hide()
+  tab.show()
   tab.set_storage_full(false)
   make_move(tab, "Drive A to floor 5")
   expect saved_race(tab).moves == [:drive(:rose, 2), :drive(:iris, -1), :drive(:pearl, 1)]

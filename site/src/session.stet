@@ -11,13 +11,23 @@ import ./stage
 // The page could answer at once, but then its move would run into yours.
 const pause_before_reply = 450ms
 
-live save = storage.slot("race", saving.SavedRace { setup: Setup {}, seed: 0, moves: [] })
+// The tab that moved gets to reply first. Another does only if that one has been hidden or closed.
+const pause_for_another_tab = 3s
+
+live save = storage.slot(
+  "race",
+  saving.SavedRace { setup: Setup {}, seed: 0, moves: [] },
+  on.outside_change: follow_another_tab(),
+)
 
 pub var race: Race = if @save.found is some(saved) {
   saving.unpack(saved)
 } else {
   new_race(Setup {})
 }
+
+// Whether the latest change to the race was made in another tab.
+var is_following = false
 
 pub live game = @race.game
 pub live is_pages_turn = @game.winner() is none and not @race.is_person(@game.turn)
@@ -48,7 +58,24 @@ fn new_race(setup: Setup) -> Race { Race(setup, Random.below(1_000_000)) }
 fn note_change() {
   @pointed = none
   @hinted = none
+  @is_following = false
   @save.set(saving.pack(@race))
+}
+
+fn follow_another_tab() {
+  saved = @save.found else return
+  @race = saving.unpack(saved)
+  @hinted = none
+  @is_following = true
+  settle()
+}
+
+// A tab that's asleep may not hear of a save. This takes up any such save, and returns true if
+// there was one, since a move or an Undo that was meant for the old race would erase the new one.
+fn catches_up() -> Bool {
+  shown = copy @race
+  @save.read_again()
+  @race != shown
 }
 
 pub fn start(setup: Setup) {
@@ -63,7 +90,7 @@ pub fn play(move: Move) {
 
 fn make(move: Move) {
   before = copy @game
-  if not @race.play(move) { return }
+  if catches_up() or not @race.play(move) { return }
   note_change()
   keyframes = pose.keyframes(before, move)
   for crew in Crew.all {
@@ -74,7 +101,7 @@ fn make(move: Move) {
 }
 
 pub fn undo() {
-  if not @race.can_undo() { return }
+  if catches_up() or not @race.can_undo() { return }
   @race.undo()
   note_change()
   settle()
@@ -90,8 +117,8 @@ task show_first_position { stage.jump_to(pose.at_rest(@game)) }
 
 task reply {
   run while @is_pages_turn and not stage.is_moving
-  restart on @race.seed
+  restart on @race
 
-  await sleep(pause_before_reply)
+  await sleep(if @is_following { pause_for_another_tab } else { pause_before_reply })
   make(@race.reply() else return)
 }
