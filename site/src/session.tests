@@ -3,7 +3,8 @@ import ./helpers { neck_and_neck, played }
 import ./opponent { Skill }
 import ./words
 import ./page_helpers {
-  car_floors, open_saved, open_with_friend, make_move, play_and_wait_for_reply, start_game,
+  car_floors, open_saved, open_with_friend, make_move, play_and_wait_for_reply, saved_race,
+  start_game,
 }
 
 with test_tabs
@@ -113,4 +114,12 @@ test "the rules open and close, and keys don't reach the game behind them" {
   tab.press("u")
   tab.click("Got it")
   expect not tab.is_visible("How to play") and tab.is_enabled("Undo")
+}
+
+test "holding U down takes back one move, and not the whole game" {
+  tab = open_saved(neck_and_neck())
+  tab.key_down("u")
+  for _ in 0..12 { tab.key_repeat("u") }
+  tab.key_up("u")
+  expect saved_race(tab).moves == neck_and_neck()[..16]
 }
