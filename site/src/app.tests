@@ -1,4 +1,5 @@
 import test_tabs { css, open_tab, wait }
+import ./helpers { neck_and_neck }
 import ./page_helpers {
   cable_ends, car_floors, guest_places, hanging_length, open_saved, open_with_friend, start_game,
   make_move,
@@ -155,4 +156,21 @@ test "two guests in one car both count" {
   expect tab.count(css(".gold .lit")) == 2 and tab.count(css(".jade .lit")) == 0
   expect tab.texts(css(".news p"))
     == ["B climbs to the roof, and D sinks to floor 4. Two Gold guests arrive."]
+}
+
+test "holding any shortcut's key does just what one press of it does" {
+  for command in commands {
+    screens = [0, 12].map(repeats => {
+      tab = open_saved(neck_and_neck())
+      tab.key_down(command.keys)
+      for _ in 0..repeats { tab.key_repeat(command.keys) }
+      tab.key_up(command.keys)
+      wait(1s)
+      screen = tab.screen()
+      tab.close()
+      screen
+    })
+
+    expect screens[1] == screens[0]
+  }
 }
