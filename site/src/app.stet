@@ -49,7 +49,13 @@ fn perform(action: Action) {
 view Page() {
   var keys = shortcuts.Listener()
 
-  <main on.keydown={if @keys.press(event, commands) is some(action) { perform(action) }}>
+  fn press(key: KeyEvent) {
+    // A key that's held down counts once, or U would take back the whole game in a second.
+    if key.repeat { return }
+    if @keys.press(key, commands) is some(action) { perform(action) }
+  }
+
+  <main on.keydown={press(event)}>
     <header>
       <h1>"Counterweights " <em>"in Glass"</em></h1>
       <BellSwitch/>
