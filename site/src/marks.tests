@@ -66,3 +66,14 @@ test "a reconnection's mark ties its two cars together" {
   tab.focus("Reconnect D and F")
   expect places(tab, ".phantom") == ["D6", "F6"]
 }
+
+test "the outer cars' reconnection isn't hidden by a transfer into the car between them" {
+  tab = open_saved(
+    [:drive(:rose, 1), :drive(:iris, -1), :transfer(1, 4), :drive(:pearl, -1)],
+    hotel: :orangery,
+  )
+  reconnection = tab.bounding_box(css("[data-move='Reconnect A and C'] .face"))
+  expect not reconnection.overlaps(
+    tab.bounding_box(css("[data-move='Transfer from E to B'] .face"))
+  )
+}

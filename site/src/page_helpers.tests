@@ -2,14 +2,15 @@
 import json
 import test_tabs { BrowserTab, css, open_tab, wait }
 import ./game { Move }
+import ./hotel { Hotel }
 import ./opponent { Skill }
 import ./race { Setup }
 import ./saving { SavedRace }
 
-// Opens the page on a game in the Meridian that has had these moves.
-pub fn open_saved(moves: [Move], skill: Skill? = :concierge, seed: Int = 1) -> BrowserTab {
+// Opens the page on a game that has had these moves.
+pub fn open_saved(moves: [Move], skill: Skill? = :concierge, seed: Int = 1, hotel: Hotel = :meridian) -> BrowserTab {
   tab = open_tab("/")
-  saved = SavedRace { setup: Setup { skill }, seed, moves }
+  saved = SavedRace { setup: Setup { hotel, skill }, seed, moves }
   tab.store(:local, "race", json.encode(saved), is_heard: false)
   tab.reload()
   tab
