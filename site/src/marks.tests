@@ -1,4 +1,7 @@
+import random
 import test_tabs { css, open_tab, wait }
+import ./building { owner }
+import ./hotel { Hotel }
 import ./page_helpers {
   cable_ends, car_floors, guest_places, mark, open_saved, open_with_friend, places,
 }
@@ -76,4 +79,73 @@ test "the outer cars' reconnection isn't hidden by a transfer into the car betwe
   expect not reconnection.overlaps(
     tab.bounding_box(css("[data-move='Transfer from E to B'] .face"))
   )
+}
+
+// What kind of mark a move has, and the shaft and floor that it's drawn by.
+data Site { kind: Text, car: Car, floor: Int }
+
+fn site_of(game: Game, moves: [Move], move: Move) -> Site {
+  match move {
+    :drive(cable, notches) => Site {
+      kind: "a stop",
+      car: game.rigging.car_on(cable, game.turn),
+      floor: game.rigging.stop(cable, notches, game.turn),
+    }
+    :transfer(_, to) => {
+      count = moves.count(other => other is :transfer(_, target) and target == to)
+      Site { kind: "one of {count} transfers", car: to, floor: game.floor(to) }
+    }
+    :reconnect(first, second) => Site {
+      kind: "a tie across {second - first}",
+      car: first,
+      floor: game.floor(first),
+    }
+  }
+}
+
+// The ways in which two marks are neighbors in this position.
+fn neighbors(game: Game) -> List<Text> {
+  moves = game.moves()
+  sites = moves.map(move => site_of(game, moves, move))
+  sites.flat_map(one => {
+    sites
+      .filter(other => owner(other.car) == owner(one.car) and 0 <= one.floor - other.floor <= 1)
+      .map(
+        other => "{one.kind}, {other.kind}: {other.car - one.car} across, {one.floor - other.floor} down"
+      )
+  })
+}
+
+// Crowded positions are rare, so this looks through many games, and draws each position in which
+// two marks are neighbors in a new way.
+test "no mark covers any of another" {
+  set_time_limit(120s)
+  var seen = Set<Text>(), rng = random.new(1)
+  for round in 0..1500 {
+    hotel = Hotel.all[round % Hotel.all.size]
+    var game = Game(hotel, :gold), played = List<Move>()
+    while game.winner() is none and played.size < 40 {
+      known = seen.size
+      for way in neighbors(game) { seen.add(way) }
+      if seen.size > known { expect_marks_apart(hotel, played) }
+
+      moves = game.moves()
+      move = moves[rng.below(moves.size)]
+      played.push(move)
+      game = game.after(move)
+    }
+  }
+
+  expect seen.has("a tie across 2, one of 2 transfers: 1 across, 1 down")
+  expect seen.has("one of 3 transfers, one of 3 transfers: 1 across, 0 down")
+}
+
+fn expect_marks_apart(hotel: Hotel, played: [Move]) {
+  tab = open_saved(played, skill: none, hotel: hotel)
+  faces = tab.bounding_boxes(css(".mark .face"))
+  for index, face in faces {
+    expect faces[..index].filter(other => other.overlaps(face)) == []
+  }
+
+  tab.close()
 }
