@@ -11,7 +11,7 @@ pub const floor_height = 60.0
 pub const car_width = 60.0
 pub const car_height = 48.0
 pub const shaft_width = 68.0
-const shaft_spacing = 88.0
+pub const shaft_spacing = 88.0
 
 // From the middle of the picture to the middle of the nearest shaft.
 const atrium_reach = 140.0

@@ -1,10 +1,12 @@
 // The moves that are on offer, drawn in the hotel where they would happen. These are for the
 // pointer. The buttons in controls.stet make the same moves from the keyboard.
-import ./building { Car }
+import ./building { Car, cars }
 import ./game { Game, Move }
-import ./layout { Point, car_center, car_height, floor_y, shaft_x }
+import ./layout { car_center, car_height, floor_y, shaft_x }
 import ./session
 import ./words
+
+const doorway_spacing = 42.0
 
 pub view Marks(game: Game, moves: List<Move>) {
   <g class={game.turn.name}>
@@ -24,12 +26,8 @@ pub view Marks(game: Game, moves: List<Move>) {
             car={game.rigging.car_on(cable, game.turn)}
             floor={game.rigging.stop(cable, notches, game.turn)}
           />
-          :transfer(from, to) => <Doorway from={from} at={doorway_place(game, moves, from, to)}/>
-          :reconnect(first, second) => <Coupling
-            first={first}
-            second={second}
-            floor={game.floor(first)}
-          />
+          :transfer(from, to) => <Doorway game={game} moves={moves} from={from} to={to}/>
+          :reconnect(first, second) => <Coupling game={game} first={first} second={second}/>
         }
       </g>
     }
@@ -49,32 +47,39 @@ view Landing(game: Game, car: Car, floor: Int) {
   </g>
 }
 
-// The transfers into one car stand side by side on its roof.
-fn doorway_place(game: Game, moves: [Move], from: Car, to: Car) -> Point {
-  count = moves.count(move => move is :transfer(_, target) and target == to)
-  rank = moves.count(move => move is :transfer(source, target) and target == to and source < from)
-  spacing = min(42.0, 88.0 / F64(count))
-  Point {
-    x: shaft_x(to) + spacing * (F64(rank) - F64(count - 1) / 2.0),
-    y: floor_y(F64(game.floor(to))) - car_height - 3.0,
-  }
-}
+// The transfers into one car stand side by side on its roof, and shrink if they need the room.
+view Doorway(game: Game, moves: List<Move>, from: Car, to: Car) {
+  live sources = moves.filter_map(move => {
+    if move is :transfer(source, target) and target == to { source } else { none }
+  })
 
-view Doorway(from: Car, at: Point) {
-  <g class="doorway" transform="translate({at.x} {at.y})">
-    <rect class="face" x="-20" y="-12" width="40" height="24" rx="12"/>
-    <text x="-8" y="5.5">{words.letter(from)}</text>
-    <path class="sign" d="M 2 -5 h 6 v 10 m -4 -4 l 4 4 l 4 -4"/>
+  live count = F64(@sources.size)
+  live rank = F64(@sources.count(source => source < from))
+  live spacing = min(doorway_spacing, layout.shaft_spacing / @count)
+  live x = shaft_x(to) + @spacing * (@rank - (@count - 1.0) / 2.0)
+  live y = floor_y(F64(game.floor(to))) - car_height - 3.0
+
+  <g class="doorway" transform="translate({@x} {@y})">
+    <g transform="scale({@spacing / doorway_spacing})">
+      <rect class="face" x="-20" y="-12" width="40" height="24" rx="12"/>
+      <text x="-8" y="5.5">{words.letter(from)}</text>
+      <path class="sign" d="M 2 -5 h 6 v 10 m -4 -4 l 4 4 l 4 -4"/>
+    </g>
   </g>
 }
 
-view Coupling(first: Car, second: Car, floor: Int) {
-  live y = floor_y(F64(floor)) + 5.0
-  live center = (shaft_x(first) + shaft_x(second)) / 2.0
+view Coupling(game: Game, first: Car, second: Car) {
+  live y = floor_y(F64(game.floor(first))) + 5.0
 
   <path class="tie" d="M {shaft_x(first)} {@y} v 5 H {shaft_x(second)} v -5"/>
-  <g transform="translate({@center} {@y + 3.0})">
+  <g transform="translate({coupling_x(game, first, second)} {@y + 2.0})">
     <circle class="face" r="13"/>
     <path class="sign" d="M 6 -3.5 h -12 l 3 -3 M -6 3.5 h 12 l -3 3"/>
   </g>
+}
+
+// The middle of the tie, unless that's on the roof of another car, where its transfers go.
+fn coupling_x(game: Game, first: Car, second: Car) -> F64 {
+  is_on_a_roof = cars.any(car => first < car < second and game.floor(car) == game.floor(first) - 1)
+  if is_on_a_roof { shaft_x(first) } else { (shaft_x(first) + shaft_x(second)) / 2.0 }
 }

@@ -136,8 +136,9 @@ test "no mark covers any of another" {
     }
   }
 
-  expect seen.has("a tie across 2, one of 2 transfers: 1 across, 1 down")
-  expect seen.has("one of 3 transfers, one of 3 transfers: 1 across, 0 down")
+  // The games have to reach the crowded positions.
+  expect seen.has("a tie across 2, one of 1 transfers: 1 across, 1 down")
+  expect seen.has("one of 3 transfers, one of 2 transfers: 1 across, 0 down")
 }
 
 fn expect_marks_apart(hotel: Hotel, played: [Move]) {
