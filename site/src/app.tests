@@ -174,3 +174,12 @@ test "holding any shortcut's key does just what one press of it does" {
     expect screens[1] == screens[0]
   }
 }
+
+test "a phone that's held sideways can be scrolled down to the buttons" {
+  tab = open_tab("/")
+  tab.resize(667, 375)
+  tab.finger_down(css("main"), 100.0, 350.0)
+  tab.finger_move(css("main"), 100.0, 100.0)
+  tab.finger_up()
+  expect tab.bounding_box(css("h1")).y < -100.0
+}
