@@ -183,3 +183,16 @@ test "a phone that's held sideways can be scrolled down to the buttons" {
   tab.finger_up()
   expect tab.bounding_box(css("h1")).y < -100.0
 }
+
+// A swipe on the hotel is kept for dragging cars, so the page is scrolled by what's around it.
+test "at any size of window, the whole hotel shows and leaves room to scroll by" {
+  tab = open_tab("/")
+  for width in [320, 390, 568, 667, 700, 701, 844, 1024, 1600] {
+    for height in [320, 375, 568, 700, 844, 1024] {
+      tab.resize(width, height)
+      board = tab.bounding_box(css(".board"))
+      expect board.y >= 0.0 and board.y + board.height <= F64(height) + 0.5
+      expect board.width * board.height <= 0.75 * F64(width * height)
+    }
+  }
+}
