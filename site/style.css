@@ -90,5 +90,7 @@ dialog h2 { color: #f3dcb2; font: 1.5rem var(--font-heading); letter-spacing: 0;
   main { grid-template-columns: minmax(0, 46rem); align-content: start; height: auto; padding: 0.5rem }
   main > header { margin: 0 0.25rem }
   h1 { font-size: 1.4rem }
-  .stage { grid-area: auto }
+
+  /* A swipe on the hotel doesn't scroll, so it mustn't fill a short screen. */
+  .stage { grid-area: auto; justify-self: center; width: min(100%, 77svh) }
 }
