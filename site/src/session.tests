@@ -123,3 +123,18 @@ test "holding U down takes back one move, and not the whole game" {
   tab.key_up("u")
   expect saved_race(tab).moves == neck_and_neck()[..16]
 }
+
+test "a hint doesn't let the rival win on their next turn, when another move holds out" {
+  moves: List<Move> = [
+    :drive(:pearl, 1), :drive(:iris, -2), :drive(:pearl, 2), :drive(:iris, -2), :drive(:pearl, 1),
+    :drive(:iris, 2), :drive(:rose, 1), :drive(:iris, 2), :drive(:rose, 1), :drive(:iris, -2),
+    :drive(:rose, 2), :drive(:iris, -2), :drive(:rose, -1), :drive(:iris, 2), :drive(:rose, 1),
+    :drive(:iris, 2), :drive(:rose, -2), :drive(:pearl, -2), :transfer(2, 1), :reconnect(1, 2),
+    :drive(:rose, -2), :drive(:pearl, -2), :reconnect(0, 1), :transfer(3, 1), :reconnect(3, 5),
+    :drive(:iris, -2),
+  ]
+  tab = open_saved(moves, skill: :bellhop, seed: 0, hotel: :orangery)
+  tab.click("Hint")
+  play_and_wait_for_reply(tab, css("button.aimed"))
+  expect tab.texts(css(".news strong")) == ["Your turn"]
+}
