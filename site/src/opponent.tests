@@ -89,3 +89,37 @@ test "the search's shortcuts don't change its rating" (hotel: Hotel, picks: [u8]
   game = wandered(hotel, picks)
   expect search.rate(game, 3, -99_999, 99_999) == plain_rating(game, 3)
 }
+
+// Whether a crew can win within this many turns, whatever the other does. It uses no ratings.
+fn can_force_win(game: Game, crew: Crew, turns: Int) -> Bool {
+  if game.winner() is not none or turns == 0 { return game.winner() == crew }
+  if game.turn == crew {
+    game.moves().any(move => can_force_win(game.after(move), crew, turns - 1))
+  } else {
+    game.moves().all(move => can_force_win(game.after(move), crew, turns - 1))
+  }
+}
+
+test "as far as it looks ahead, each strength wins as soon and loses as late as it can" {
+  set_time_limit(120s)
+  for seed in 0..12 {
+    positions = duel(Hotel.all[seed % Hotel.all.size], :bellhop, :bellhop, seed)
+    for game in positions[positions.size - 6..positions.size - 1] {
+      for skill in Skill.all { expect_best_ending(game, skill, seed) }
+    }
+  }
+}
+
+fn expect_best_ending(game: Game, skill: Skill, seed: Int) {
+  chosen = game.after(choose(game, skill, [], seed) else panic("there's no move"))
+  others = game.moves().map(move => game.after(move))
+  for turns in 0..skill.depth {
+    if others.any(other => can_force_win(other, game.turn, turns)) {
+      expect can_force_win(chosen, game.turn, turns)
+    }
+
+    if others.any(other => not can_force_win(other, game.turn.rival(), turns)) {
+      expect not can_force_win(chosen, game.turn.rival(), turns)
+    }
+  }
+}
