@@ -8,7 +8,12 @@ import ./race { Setup }
 import ./saving { SavedRace }
 
 // Opens the page on a game that has had these moves.
-pub fn open_saved(moves: [Move], skill: Skill? = :concierge, seed: Int = 1, hotel: Hotel = :meridian) -> BrowserTab {
+pub fn open_saved(
+  moves: [Move],
+  skill: Skill? = :concierge,
+  seed: Int = 1,
+  hotel: Hotel = :meridian,
+) -> BrowserTab {
   tab = open_tab("/")
   saved = SavedRace { setup: Setup { hotel, skill }, seed, moves }
   tab.store(:local, "race", json.encode(saved), is_heard: false)

@@ -7,6 +7,9 @@ import ./rigging { longest_drive }
 const guest_on_roof = 100
 pub const victory = 10_000
 
+// What it's worth to win a turn sooner. It has to be more than the opponent's whim.
+const turn_sooner = 100
+
 // How good the game is for the crew whose turn it is, if both play their best for `depth` turns.
 // This is alpha-beta search: a rating outside `low` to `high` is cut off at that limit, since one
 // of the crews already has something better.
@@ -16,7 +19,8 @@ pub fn rate(game: Game, depth: Int, low: Int, high: Int) -> Int {
 
   if game.winner() is some(winner) {
     // The depth that's left makes a quick win better than a slow one.
-    return if winner == game.turn { victory + depth } else { -victory - depth }
+    prize = victory + turn_sooner * depth
+    return if winner == game.turn { prize } else { -prize }
   }
 
   if depth <= 0 {
@@ -40,10 +44,10 @@ pub fn rate(game: Game, depth: Int, low: Int, high: Int) -> Int {
 // The rating that comes of trying every line of play, with no shortcuts.
 pub spec fn worth(game: Game, depth: Int) -> Int {
   decreases (max(depth, 0), 1, 0)
-  claim -victory - max(depth, 0) <= result <= victory + max(depth, 0)
+  claim -top_worth(depth) <= result <= top_worth(depth)
 
   if game.winner() is some(winner) {
-    return if winner == game.turn { victory + max(depth, 0) } else { -victory - max(depth, 0) }
+    return if winner == game.turn { top_worth(depth) } else { -top_worth(depth) }
   }
 
   if depth <= 0 {
@@ -53,14 +57,16 @@ pub spec fn worth(game: Game, depth: Int) -> Int {
   best_of(game, depth, game.moves())
 }
 
+spec fn top_worth(depth: Int) -> Int { victory + turn_sooner * max(depth, 0) }
+
 spec fn best_of(game: Game, depth: Int, moves: [Move]) -> Int {
   decreases (max(depth, 0), 0, moves.size)
-  claim -victory - max(depth, 0) <= result <= victory + max(depth, 0)
+  claim -top_worth(depth) <= result <= top_worth(depth)
   claim every move in moves {
     depth <= 0 or not game.allows(move) or result >= -worth(game.after(move), depth - 1)
   }
 
-  last = moves.last() else return -victory - max(depth, 0)
+  last = moves.last() else return -top_worth(depth)
   others = best_of(game, depth, moves[..moves.size - 1])
   if depth <= 0 or not game.allows(last) { return others }
   max(others, -worth(game.after(last), depth - 1))
