@@ -1,3 +1,4 @@
+import random
 import ./game { Move }
 import ./helpers { played, wandered }
 
@@ -102,4 +103,42 @@ test "the page finds journeys that borrow moves in real play" {
   }
 
   expect borrowed > 0
+}
+
+// The claims would hold if no journey were found, or if a leg named the wrong driver or cable.
+test "every guest who gets to the roof has a journey, with its true drivers and cables" (
+  hotel: Hotel,
+  seed: Int,
+) {
+  var game = Game(hotel, :gold), rng = random.new(seed)
+  var line: List<Game> = [game]
+  while game.winner() is none and line.size < 80 {
+    moves = game.moves()
+    game = game.after(moves[rng.below(moves.size)])
+    line.push(game)
+  }
+
+  for crew in Crew.all {
+    journeys = completed_journeys(line, crew)
+    expect journeys.size == game.score(crew)
+    expect Set.of(journeys.map(journey => journey.guest)).size == journeys.size
+    for journey in journeys { expect_true_story(line, journey) }
+  }
+}
+
+fn expect_true_story(line: [Game], journey: Journey) {
+  var lifted = 0, cables = List<Cable>()
+  for turn in 1..line.size {
+    (before, after) = (line[turn - 1], line[turn])
+    car = before.car_with(journey.guest) else continue
+    if before.turn != journey.guest.crew { lifted += max(after.floor(car) - before.floor(car), 0) }
+    if after.last_move is some(:reconnect(first, second)) and (car == first or car == second) {
+      cables.push(after.rigging.cable_of(car))
+    }
+  }
+
+  borrowed = journey.legs.filter(leg => journey.borrows(leg))
+  expect borrowed.sum(leg => if leg is :ride(_, from, to, _) { to - from } else { 0 }) == lifted
+  expect journey.legs.filter_map(leg => if leg is :rehang(_, cable) { cable } else { none })
+    == cables
 }
