@@ -47,6 +47,8 @@ pub fn plan(positions: [Game], crew: Crew, skill: Skill, seed: Int) -> Journey? 
   spec seen = completed_journeys(forecast(positions, crew, skill, :careful, seed), crew)
     + completed_journeys(forecast(positions, crew, skill, :hasty, seed), crew)
 
+  claim never panics except ["deep recursion"]
+
   // It gives one of the journeys that it has seen, if there are any.
   claim if result is some(journey) {
     seen.has(journey) and journey.guest.crew == crew

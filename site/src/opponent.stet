@@ -40,6 +40,7 @@ fn stop_of(game: Game, move: Move, crew: Crew) -> Stop? {
 // Picks a move for the crew whose turn it is. `earlier` has the positions that the game has been
 // in.
 pub fn choose(game: Game, skill: Skill, earlier: [Game], seed: Int) -> Move? {
+  claim never panics except ["deep recursion"]
   claim (result is none) == game.moves().is_empty()
   claim if result is some(move) { game.allows(move) }
 

@@ -14,6 +14,7 @@ pub fn pack(race: Race) -> SavedRace {
 
 // It stops at the first move that isn't allowed.
 pub fn unpack(saved: SavedRace) -> Race {
+  claim never panics
   claim result.setup == saved.setup and result.seed == saved.seed
   claim result.turns.size <= saved.moves.size
   claim every index, turn in result.turns { turn.move == saved.moves[index] }

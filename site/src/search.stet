@@ -14,7 +14,9 @@ const turn_sooner = 100
 // This is alpha-beta search: a rating outside `low` to `high` is cut off at that limit, since one
 // of the crews already has something better.
 pub fn rate(game: Game, depth: Int, low: Int, high: Int) -> Int {
-  require depth >= 0
+  // These limits are far beyond any use, and keep the arithmetic from overflowing.
+  require 0 <= depth <= 100 and low > Int.min_value() and high > Int.min_value()
+  claim never panics except ["deep recursion"]
   claim min(worth(game, depth), high) <= result <= max(worth(game, depth), low)
 
   if game.winner() is some(winner) {
