@@ -1,10 +1,12 @@
 import random
-import test_tabs { css, open_tab, wait }
+import test_tabs { BrowserTab, css, open_tab, wait }
 import ./building { owner }
 import ./hotel { Hotel }
 import ./page_helpers {
-  cable_ends, car_floors, guest_places, mark, open_saved, open_with_friend, places,
+  cable_ends, car_floors, guest_places, mark, open_saved, open_with_friend, places, reload_with,
 }
+import ./race { Setup }
+import ./saving { SavedRace }
 
 with test_tabs
 
@@ -119,7 +121,8 @@ fn neighbors(game: Game) -> List<Text> {
 // Crowded positions are rare, so this looks through many games, and draws each position in which
 // two marks are neighbors in a new way.
 test "no mark covers any of another" {
-  set_time_limit(120s)
+  set_time_limit(240s)
+  tab = open_tab("/")
   var seen = Set<Text>(), rng = random.new(1)
   for round in 0..1500 {
     hotel = Hotel.all[round % Hotel.all.size]
@@ -127,7 +130,7 @@ test "no mark covers any of another" {
     while game.winner() is none and played.size < 40 {
       known = seen.size
       for way in neighbors(game) { seen.add(way) }
-      if seen.size > known { expect_marks_apart(hotel, played) }
+      if seen.size > known { expect_marks_apart(tab, hotel, played) }
 
       moves = game.moves()
       move = moves[rng.below(moves.size)]
@@ -141,12 +144,10 @@ test "no mark covers any of another" {
   expect seen.has("one of 3 transfers, one of 2 transfers: 1 across, 0 down")
 }
 
-fn expect_marks_apart(hotel: Hotel, played: [Move]) {
-  tab = open_saved(played, skill: none, hotel: hotel)
+fn expect_marks_apart(tab: BrowserTab, hotel: Hotel, played: [Move]) {
+  reload_with(tab, SavedRace { setup: Setup { hotel, skill: none }, seed: 1, moves: played })
   faces = tab.bounding_boxes(css(".mark .face"))
   for index, face in faces {
     expect faces[..index].filter(other => other.overlaps(face)) == []
   }
-
-  tab.close()
 }

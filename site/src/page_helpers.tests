@@ -15,10 +15,13 @@ pub fn open_saved(
   hotel: Hotel = :meridian,
 ) -> BrowserTab {
   tab = open_tab("/")
-  saved = SavedRace { setup: Setup { hotel, skill }, seed, moves }
+  reload_with(tab, SavedRace { setup: Setup { hotel, skill }, seed, moves })
+  tab
+}
+
+pub fn reload_with(tab: BrowserTab, saved: SavedRace) {
   tab.store(:local, "race", json.encode(saved), is_heard: false)
   tab.reload()
-  tab
 }
 
 pub fn saved_race(tab: BrowserTab) -> SavedRace {
