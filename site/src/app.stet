@@ -17,7 +17,8 @@ import ./scores { Scores }
 import ./session
 import ./stage
 
-// No handler or task picks a strength of its own, or has the page play the hint.
+// No handler or task picks a strength of its own, apart from the hint's. That the hint is the
+// manager's move, and is shown and not played, is only tested.
 claim never uses opponent.choose except [Race.reply, Race.plan, session.hint]
 claim never uses journey.plan except [Race.plan]
 
