@@ -164,3 +164,14 @@ test "a game goes on while it can't be saved, and is saved whole once it can" {
   make_move(tab, "Drive A to floor 5")
   expect saved_race(tab).moves == [:drive(:rose, 2), :drive(:iris, -1), :drive(:pearl, 1)]
 }
+
+test "a save that an earlier visit wrote is still read, with every kind of move" {
+  tab = open_tab("/")
+  setup = `"setup":{"hotel":"orangery","first":"gold","skill":"manager"},"seed":1`
+  moves = `{"drive":["rose",1]},{"drive":["iris",-1]},{"transfer":[1,4]},{"drive":["pearl",-1]}`
+  text = `{` + setup + `,"moves":[` + moves + `,{"reconnect":[0,2]}]}`
+  tab.store(:local, "race", text, is_heard: false)
+  tab.reload()
+  expect car_floors(tab) == [3.0, 2.0, 3.0, 3.0, 2.0, 5.0]
+  expect tab.is_visible("Moves so far (5)") and tab.is_visible("The manager is thinking…")
+}
