@@ -1,6 +1,8 @@
 // What the tests of several files share.
 import ./game { Game, Move }
 import ./hotel { Hotel }
+import ./opponent { Skill }
+import ./race { Race, Setup }
 
 // The game after these moves, with Gold going first.
 pub fn played(moves: [Move], hotel: Hotel = :meridian) -> Game {
@@ -28,4 +30,17 @@ pub fn neck_and_neck() -> List<Move> {
     Move.drive(:rose, notches),
     :drive(:iris, -notches),
   ])
+}
+
+// The race after these moves in the Meridian, with Gold going first.
+pub fn raced(moves: [Move], skill: Skill? = none, seed: Int = 1) -> Race {
+  var race = Race(Setup { skill }, seed)
+  for move in moves { expect race.play(move) }
+  race
+}
+
+// The guests in A and F trade cars and trade back, which brings up the opening at every fourth move.
+pub fn trading_cars(move_count: Size) -> List<Move> {
+  round: List<Move> = [:transfer(0, 5), :transfer(5, 0), :transfer(5, 0), :transfer(0, 5)]
+  List.filled_by(move_count, index => round[index % 4])
 }

@@ -5,6 +5,7 @@ import ./game { Game, Move, is_never_stuck }
 import ./hotel { Hotel }
 import ./journey { Journey }
 import ./opponent { Skill }
+import ./repetition { is_same_position, times_to_draw }
 
 // The page plays Jade with this `skill`. If that's none, a second person does.
 pub data Setup { hotel: Hotel = :meridian, first: Crew = :gold, skill: Skill? = :concierge }
@@ -27,6 +28,13 @@ pub type Race {
     turn.before.allows(turn.move)
       and turn.before.after(turn.move) == position(@turns, @game, index + 1)
   }
+  // No move follows the third time that a position comes up.
+  claim every index, turn in @turns { turns_from(@turns[..index], turn.before) < 2 }
+
+// How many of these turns were made from this position.
+fn turns_from(turns: [Turn], game: Game) -> Int {
+  turns.count(turn => is_same_position(turn.before, game))
+}
 
 // The game as it stood after this many turns.
 pub spec fn position(turns: [Turn], now: Game, count: Int) -> Game {
@@ -48,21 +56,40 @@ pub fn Race.positions(self) -> List<Game> {
   @turns.map(turn => turn.before) + [@game]
 }
 
+pub fn Race.is_drawn(self) -> Bool { turns_from(@turns, @game) + 1 >= times_to_draw }
+
+pub fn Race.is_over(self) -> Bool { @game.winner() is not none or @is_drawn() }
+
+// A Game knows nothing of its past, so it goes on allowing moves after a draw. These two don't.
+pub fn Race.allows(self, move: Move) -> Bool { @game.allows(move) and not @is_drawn() }
+
+pub fn Race.moves(self) -> List<Move> {
+  claim every move: Move { result.has(move) == @allows(move) }
+
+  if @is_drawn() { [] } else { @game.moves() }
+}
+
 // The page's move, if it's the page's turn. The seed makes this the same each time that it's asked,
 // so taking a move back gives no new luck.
 pub fn Race.reply(self) -> Move? {
-  claim (result is none) == (@is_person(@game.turn) or @game.winner() is not none)
+  claim (result is none) == (@is_person(@game.turn) or @is_over())
   claim if result is not none {
     @setup.skill is some(skill) and result == opponent.choose(@game, skill, @positions(), @seed)
   }
 
   proof is_never_stuck(@game)
-  if @is_person(@game.turn) { return none }
+  if @is_person(@game.turn) or @is_drawn() { return none }
   opponent.choose(@game, try @setup.skill, @positions(), @seed)
 }
 
 // A hint is the manager's move, whoever the rival is.
-pub fn Race.hint(self) -> Move? { opponent.choose(@game, :manager, @positions(), @seed) }
+pub fn Race.hint(self) -> Move? {
+  claim (result is none) == @is_over()
+
+  proof is_never_stuck(@game)
+  if @is_drawn() { return none }
+  opponent.choose(@game, :manager, @positions(), @seed)
+}
 
 // The journey that the page has in mind for one of its guests.
 pub fn Race.plan(self) -> Journey? {
@@ -78,12 +105,12 @@ pub fn Race.plan(self) -> Journey? {
 
 // Returns false, and changes nothing, if the rules don't allow the move.
 pub fn Race.play(edit self, move: Move) -> Bool {
-  claim result == (old @game).allows(move)
+  claim result == (old self).allows(move)
   claim if result { @game == (old @game).after(move) } else { identical(self, old self) }
   claim if result { @turns == old @turns + [Turn { before: old @game, move }] }
   claim @setup == old @setup and @seed == old @seed
 
-  if not @game.allows(move) { return false }
+  if not @allows(move) { return false }
   @turns.push(Turn { before: @game, move })
   @game = @game.after(move)
   true

@@ -12,13 +12,13 @@ pub fn pack(race: Race) -> SavedRace {
   SavedRace { setup: race.setup, seed: race.seed, moves: race.turns.map(turn => turn.move) }
 }
 
-// It stops at the first move that isn't allowed.
+// It stops at the first move that isn't allowed, which may be one that follows a draw.
 pub fn unpack(saved: SavedRace) -> Race {
   claim never panics
   claim result.setup == saved.setup and result.seed == saved.seed
   claim result.turns.size <= saved.moves.size
   claim every index, turn in result.turns { turn.move == saved.moves[index] }
-  claim if saved.moves.get(result.turns.size) is some(move) { not result.game.allows(move) }
+  claim if saved.moves.get(result.turns.size) is some(move) { not result.allows(move) }
 
   var race = Race(saved.setup, saved.seed)
   for done, move in saved.moves {

@@ -90,7 +90,7 @@ test "any mix of moves, Undo, reloads and new games in three tabs makes one game
   var rng = random.new(1), race = unpack(saved_race(tabs[0]))
   for _ in 0..40 {
     for tab in tabs { tab.set_frame_rate(4) }
-    (tab, moves) = (tabs[rng.below(tabs.size)], race.game.moves())
+    (tab, moves) = (tabs[rng.below(tabs.size)], race.moves())
     match rng.below(12) {
       0 => tab.reload()
       1 => {

@@ -30,13 +30,13 @@ pub var race: Race = if @save.found is some(saved) {
 var is_following = false
 
 pub live game = @race.game
-pub live is_pages_turn = @game.winner() is none and not @race.is_person(@game.turn)
+pub live is_pages_turn = not @race.is_over() and not @race.is_person(@game.turn)
 
 // The winner isn't announced until the last guest has stepped out.
 pub live champion: Crew? = if stage.is_moving { none } else { @game.winner() }
 
 // The moves that are on offer to whoever is at the screen.
-pub live choices: List<Move> = if stage.is_moving or @is_pages_turn { [] } else { @game.moves() }
+pub live choices: List<Move> = if stage.is_moving or @is_pages_turn { [] } else { @race.moves() }
 
 // The move that the pointer or the focus is on.
 pub var pointed: Move? = none
