@@ -44,3 +44,13 @@ pub fn trading_cars(move_count: Size) -> List<Move> {
   round: List<Move> = [:transfer(0, 5), :transfer(5, 0), :transfer(5, 0), :transfer(0, 5)]
   List.filled_by(move_count, index => round[index % 4])
 }
+
+// Gold leads 2 to 1, and wins after any of Jade's five moves but E to floor 4, which draws.
+pub fn draw_or_lose() -> List<Move> {
+  [
+    :drive(:rose, 2), :transfer(5, 0), :drive(:rose, 2), :drive(:pearl, 2), :drive(:rose, -2),
+    :drive(:pearl, 2), :drive(:rose, -2), :drive(:pearl, -1), :drive(:rose, 2), :drive(:iris, -2),
+    :drive(:rose, 1), :drive(:iris, 2), :drive(:rose, -1), :drive(:iris, -2), :drive(:rose, 1),
+    :drive(:iris, 2), :drive(:rose, -1),
+  ]
+}

@@ -1,8 +1,9 @@
 // How the page chooses its move.
 import json { Json }
 import random
-import ./building { Car, Crew, cars, roof }
+import ./building { Car, Crew, roof }
 import ./game { Game, Move, guests_to_win }
+import ./repetition { draws, times_seen }
 import ./search
 
 // `depth` is how many turns it looks ahead, and `whim` is how far chance can sway its ratings.
@@ -14,8 +15,11 @@ pub table Skill | title: Str  | depth: Int | whim: Int {
 
 pub Skill is Json
 
-// A move that repeats a position loses this much each time, so the page breaks off a tug of war.
+// A move that brings up a position again loses this much, so the page breaks off a tug of war.
 const repeat_penalty = 25
+
+// The rating of a move that draws.
+const even_game = 0
 
 pub data Stop { car: Car, floor: Int }
 
@@ -126,31 +130,29 @@ fn best_index(game: Game, moves: [Move], skill: Skill, earlier: [Game], seed: In
       or best_rating < merit(game, skill, earlier, moves[best]) + skill.whim
 
     next = game.after(move)
-    repeats = earlier.count(position => looks_the_same(position, next))
-    bias = rng.below(skill.whim) - repeats * repeat_penalty
-    limit = bias - best_rating
-    rating = bias - search.rate(next, skill.depth - 1, -2 * search.victory, limit)
+    whim = rng.below(skill.whim)
+    rating = if draws(next, earlier) {
+      even_game + whim
+    } else {
+      bias = whim - times_seen(next, earlier) * repeat_penalty
+      bias - search.rate(next, skill.depth - 1, -2 * search.victory, bias - best_rating)
+    }
+
     if rating > best_rating { (best, best_rating) = (index, rating) }
   }
 
   best
 }
 
-// The second case is a move that's too poor to be rated, as it repeats a position some 400 times.
 spec fn is_as_good(game: Game, skill: Skill, earlier: [Game], move: Move, other: Move) -> Bool {
   merit(game, skill, earlier, move) + skill.whim > merit(game, skill, earlier, other)
-    or merit(game, skill, earlier, other) <= -2 * search.victory
 }
 
 spec fn merit(game: Game, skill: Skill, earlier: [Game], move: Move) -> Int {
   next = game.after(move)
-  -search.worth(next, skill.depth - 1)
-    - repeat_penalty * earlier.count(position => looks_the_same(position, next))
-}
-
-fn looks_the_same(first: Game, second: Game) -> Bool {
-  first.turn == second.turn and first.rigging == second.rigging and Crew.all.all(crew => {
-    first.score(crew) == second.score(crew)
-      and cars.all(car => first.cabins[car].count(crew) == second.cabins[car].count(crew))
-  })
+  match times_seen(next, earlier) {
+    0 => -search.worth(next, skill.depth - 1)
+    1 => -search.worth(next, skill.depth - 1) - repeat_penalty
+    else => 0
+  }
 }

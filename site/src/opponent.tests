@@ -1,5 +1,5 @@
 import ./hotel { Hotel }
-import ./helpers { played, wandered }
+import ./helpers { draw_or_lose, played, raced, wandered }
 
 // Plays a whole game, and gives every position of it.
 fn duel(hotel: Hotel, gold: Skill, jade: Skill, seed: Int) -> List<Game> {
@@ -9,6 +9,7 @@ fn duel(hotel: Hotel, gold: Skill, jade: Skill, seed: Int) -> List<Game> {
     skill = if game.turn == :gold { gold } else { jade }
     game = game.after(choose(game, skill, positions, seed) else break)
     positions.push(game)
+    if times_seen(game, positions) == 3 { break }
   }
 
   positions
@@ -122,4 +123,47 @@ fn expect_best_ending(game: Game, skill: Skill, seed: Int) {
       expect not can_force_win(chosen, game.turn.rival(), turns)
     }
   }
+}
+
+test "the hint, the concierge and the manager draw a game that they'd otherwise lose" (seed: Int) {
+  race = raced(draw_or_lose(), skill: each(Skill.concierge, Skill.manager), seed: seed)
+  expect race.moves().size == 5
+  for move in race.moves() {
+    next = raced(draw_or_lose() + [move])
+    expect if move == :drive(:iris, -2) {
+      next.is_drawn()
+    } else {
+      can_force_win(next.game, :gold, 1)
+    }
+  }
+
+  expect race.reply() == Move.drive(:iris, -2) and race.hint() == Move.drive(:iris, -2)
+}
+
+test "whichever move would draw, it's preferred to any loss in sight, and never to a win" {
+  set_time_limit(120s)
+  var saved = 0, declined = 0
+  for seed in 0..6 {
+    positions = duel(Hotel.all[seed % Hotel.all.size], :bellhop, :bellhop, seed)
+    for game in positions[positions.size - 4..positions.size - 1] {
+      for skill in Skill.all {
+        moves = game.moves()
+        won = moves.filter(move => can_force_win(game.after(move), game.turn, skill.depth - 1))
+        lost =
+          moves.filter(move => can_force_win(game.after(move), game.turn.rival(), skill.depth - 1))
+        for drawing in moves.filter(move => game.after(move).winner() is none) {
+          chosen = choose(game, skill, List.filled(2, game.after(drawing)), seed)
+          if won.any(move => move != drawing) {
+            expect chosen != drawing
+            declined += 1
+          } else if moves.all(move => move == drawing or lost.has(move)) {
+            expect chosen == drawing
+            saved += 1
+          }
+        }
+      }
+    }
+  }
+
+  expect saved > 0 and declined > 0
 }

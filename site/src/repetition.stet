@@ -17,3 +17,12 @@ pub fn is_same_position(first: Game, second: Game) -> Bool {
         and cars.all(car => first.cabins[car].count(crew) == second.cabins[car].count(crew))
     })
 }
+
+pub fn times_seen(game: Game, positions: [Game]) -> Int {
+  positions.count(position => is_same_position(position, game))
+}
+
+// Whether it would draw a game that has been in these positions to go on to `next`.
+pub fn draws(next: Game, positions: [Game]) -> Bool {
+  times_seen(next, positions) + 1 >= times_to_draw
+}
