@@ -8,6 +8,7 @@ import ./itinerary {
   riders_get_out_at_the_roof, spot_of, step,
 }
 import ./opponent { Skill }
+import ./repetition { ends_in_draw }
 import ./rigging { Cable }
 import ./search
 import ./whereabouts { no_guest_jumps, place_of }
@@ -88,6 +89,8 @@ fn forecast(positions: [Game], crew: Crew, skill: Skill, manner: Manner, seed: I
     invariant every index in max(positions.size, 1)..line.size {
       leads_to(line[index - 1], line[index])
     }
+
+    if ends_in_draw(line) { break }
 
     // The manager's search is too slow to repeat on every turn, so it's kept for the first reply.
     own_skill = if skill == :manager and turn >= 2 { Skill.concierge } else { skill }

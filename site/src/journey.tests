@@ -1,6 +1,6 @@
 import random
 import ./game { Move }
-import ./helpers { played, wandered }
+import ./helpers { draw_or_lose, played, raced, trading_cars, wandered }
 
 fn line_of(moves: [Move]) -> List<Game> {
   List.filled_by(moves.size + 1, turn => played(moves[..turn]))
@@ -141,4 +141,14 @@ fn expect_true_story(line: [Game], journey: Journey) {
   expect borrowed.sum(leg => if leg is :ride(_, from, to, _) { to - from } else { 0 }) == lifted
   expect journey.legs.filter_map(leg => if leg is :rehang(_, cable) { cable } else { none })
     == cables
+}
+
+test "a forecast stops at a draw, and a drawn game has no plan" {
+  for manner in Manner.all {
+    line = forecast(line_of(draw_or_lose()), :jade, :concierge, manner, 1)
+    expect line.size == 2 and line[1].last_move == Move.drive(:iris, -2)
+  }
+
+  expect raced(trading_cars(4), skill: :concierge).plan() is not none
+  expect raced(trading_cars(8), skill: :concierge).plan() is none
 }

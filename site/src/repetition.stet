@@ -22,6 +22,11 @@ pub fn times_seen(game: Game, positions: [Game]) -> Int {
   positions.count(position => is_same_position(position, game))
 }
 
+// Whether a game that has been in these positions is drawn at the last of them.
+pub fn ends_in_draw(positions: [Game]) -> Bool {
+  positions.last() is some(last) and times_seen(last, positions) >= times_to_draw
+}
+
 // Whether it would draw a game that has been in these positions to go on to `next`.
 pub fn draws(next: Game, positions: [Game]) -> Bool {
   times_seen(next, positions) + 1 >= times_to_draw
