@@ -63,10 +63,9 @@ view Page() {
     </header>
     <div class="stage">
       <Board game={session.game} pose={stage.shown}/>
-      if session.champion is some(winner) {
+      if session.shows_result {
         <Result
           race={session.race}
-          winner={winner}
           on.again={session.start(session.race.setup)}
           on.change_game={perform(:new_game)}
         />
@@ -75,9 +74,9 @@ view Page() {
     <div class="panel">
       <Scores race={session.race}/>
       <News/>
-      if session.game.winner() is none { <Controls game={session.game}/> }
+      if not session.is_over { <Controls game={session.game}/> }
       <Toolbar/>
-      if session.race.setup.skill is some(skill) and session.game.winner() is none {
+      if session.race.setup.skill is some(skill) and not session.is_over {
         <Notebook race={session.race} skill={skill}/>
       }
       if not session.race.turns.is_empty() { <Logbook race={session.race}/> }

@@ -24,6 +24,7 @@ circle:nth-child(3) { stroke-width: 4; stroke-dasharray: 0 20.1 }
   animation: rise 0.5s ease-out;
 }
 
+.drawn { --crew: #f3dcb2 }
 h2 { color: var(--crew); font: 2rem var(--font-heading); letter-spacing: 0; text-transform: none }
 p { margin: 0.25rem 0 0 }
 .row { justify-content: center; margin-top: 1rem }

@@ -1,4 +1,4 @@
-// The party on the roof, once a crew has won.
+// The end of a game: its result, and the party on the roof if a crew has won.
 import ./building { Crew }
 import ./game { guests_to_win }
 import ./layout { Point }
@@ -25,19 +25,28 @@ pub view Fireworks(winner: Crew) {
   }
 }
 
-pub view Result(race: Race, winner: Crew, on.again, on.change_game) {
-  live turns = race.turns.count(turn => turn.before.turn == winner)
-  live score = "{race.game.score(winner)} guests to {race.game.score(winner.rival())}"
-
-  <section class="result {winner.name}" aria-label="Result">
+pub view Result(race: Race, on.again, on.change_game) {
+  <section class="result {race.game.winner()?.name else "drawn"}" aria-label="Result">
     <h2>{words.headline(race)}</h2>
-    <p>"{@score}, in {@turns} turns"</p>
-    if race.game.score(winner.rival()) >= guests_to_win {
-      <p>"Both crews' guests arrived together, so the driver wins."</p>
+    if race.game.winner() is some(winner) {
+      <Victory race={race} winner={winner}/>
+    } else {
+      <p>"{race.game.score(:gold)} to {race.game.score(:jade)}, after {race.turns.size} moves"</p>
+      <p>"The same position came up three times."</p>
     }
     <div class="row">
       <button class="primary" autofocus on.click={on.again()}>"Play again"</button>
       <button on.click={on.change_game()}>"Try another game"</button>
     </div>
   </section>
+}
+
+view Victory(race: Race, winner: Crew) {
+  live turns = race.turns.count(turn => turn.before.turn == winner)
+  live score = "{race.game.score(winner)} guests to {race.game.score(winner.rival())}"
+
+  <p>"{@score}, in {@turns} turns"</p>
+  if race.game.score(winner.rival()) >= guests_to_win {
+    <p>"Both crews' guests arrived together, so the driver wins."</p>
+  }
 }

@@ -1,5 +1,6 @@
-import test_tabs { css, open_tab, wait }
-import ./helpers { neck_and_neck }
+import test_tabs { BrowserTab, css, open_tab, wait }
+import ./game { Move }
+import ./helpers { draw_or_lose, neck_and_neck, trading_cars }
 import ./page_helpers { car_floors, guest_places, make_move, open_saved, saved_race }
 
 with test_tabs
@@ -55,4 +56,59 @@ test "a whole game can be played by following the hints" {
   }
 
   expect tab.texts(css(".result h2")) == ["You win"]
+}
+
+fn expect_draw(tab: BrowserTab, score: Str) {
+  expect tab.texts(css(".news strong")) == ["Drawn game"]
+  expect tab.texts(css(".result > :is(h2, p)"))
+    == ["Drawn game", score, "The same position came up three times."]
+  expect tab.count(css(".burst, .mark, .controls, .draggable, .notebook, .route, .active")) == 0
+  expect tab.is_disabled("Hint")
+}
+
+test "a draw is previewed, shown in every tab and after a reload, and reopened by Undo" {
+  (tab, other) = (open_saved(trading_cars(7), skill: none), open_tab("/"))
+  for _ in 0..2 {
+    expect tab.is_visible("Jade's turn") and tab.count(css(".result")) == 0
+    tab.hover("Drive E to floor 2")
+    expect tab.texts(css(".news p")) == ["If you do: E climbs to floor 2, and C sinks to floor 7."]
+    tab.hover("Transfer from A to F")
+    expect tab.texts(css(".news p"))
+      == ["If you do: A Jade guest crosses from A to F on floor 4. This draws the game."]
+
+    make_move(tab, "Transfer from A to F")
+    expect_draw(tab, "0 to 0, after 8 moves")
+    expect_draw(other, "0 to 0, after 8 moves")
+    tab.reload()
+    expect_draw(tab, "0 to 0, after 8 moves")
+    tab.click("Undo")
+    wait(1s)
+  }
+}
+
+test "a hint says that it draws the game" {
+  tab = open_saved(draw_or_lose(), skill: none)
+  tab.click("Hint")
+  expect tab.texts(css(".news p"))
+    == ["Hint: E climbs to floor 4, and C sinks to floor 6. This draws the game."]
+}
+
+test "the page draws a game that it would lose" {
+  tab = open_saved(draw_or_lose())
+  wait(5s)
+  expect_draw(tab, "2 to 1, after 18 moves")
+}
+
+test "the page doesn't reply to a move that draws" {
+  round: List<Move> = [:transfer(5, 0), :transfer(0, 5), :transfer(0, 5), :transfer(5, 0)]
+  tab = open_saved([Move.drive(:rose, 1)] + round + round[..3])
+  tab.click("Transfer from F to A")
+  wait(7s)
+  expect_draw(tab, "0 to 0, after 9 moves")
+}
+
+test "the rules say when a game is drawn" {
+  tab = open_tab("/")
+  tab.click("Rules")
+  expect tab.has_text(css("dialog"), "drawn when a position comes up for the third time")
 }

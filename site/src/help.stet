@@ -31,6 +31,11 @@ pub view Help<T: Copy + Equal + Owned>(commands: [Command<T>], on.close) {
       "your rival has to send a car down, and you can have a guest waiting on the other end. If one car "
       "brings both crews their third guest, its driver wins."
     </p>
+    <p>
+      "The game is drawn when a position comes up for the third time, counting the opening. That's the "
+      "same turn, score and held winches, with each car on the same floor and cable, and carrying as "
+      "many of each crew's guests."
+    </p>
     <shortcuts.Sheet commands={commands} class="keys"/>
     <footer><button class="primary" on.click={on.close()}>"Got it"</button></footer>
   </dialog.Dialog>

@@ -7,7 +7,7 @@ pub view News() {
     <strong>{words.headline(session.race)}</strong>
     if session.aimed is some(move) {
       lead = if session.pointed is none { "Hint" } else { "If you do" }
-      <p class="preview">"{lead}: {words.outcome(session.game, move)}"</p>
+      <p class="preview">"{lead}: {words.preview(session.race, move)}"</p>
     } else if session.race.turns.last() is some(turn) {
       <p>{words.outcome(turn.before, turn.move)}</p>
     } else {

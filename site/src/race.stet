@@ -69,6 +69,10 @@ pub fn Race.moves(self) -> List<Move> {
   if @is_drawn() { [] } else { @game.moves() }
 }
 
+pub fn Race.would_draw(self, move: Move) -> Bool {
+  @allows(move) and repetition.draws(@game.after(move), @positions())
+}
+
 // The page's move, if it's the page's turn. The seed makes this the same each time that it's asked,
 // so taking a move back gives no new luck.
 pub fn Race.reply(self) -> Move? {
@@ -107,6 +111,7 @@ pub fn Race.plan(self) -> Journey? {
 pub fn Race.play(edit self, move: Move) -> Bool {
   claim result == (old self).allows(move)
   claim if result { @game == (old @game).after(move) } else { identical(self, old self) }
+  claim if result { @is_drawn() == (old self).would_draw(move) }
   claim if result { @turns == old @turns + [Turn { before: old @game, move }] }
   claim @setup == old @setup and @seed == old @seed
 

@@ -6,10 +6,11 @@ import ./race { Race }
 
 pub view Scores(race: Race) {
   live game = race.game
+  live active: Crew? = if race.is_drawn() { none } else { @game.winner() else @game.turn }
 
   <div class="scores">
     for crew in Crew.all {
-      <div class="score {crew.name}" class.active={(@game.winner() else @game.turn) == crew}>
+      <div class="score {crew.name}" class.active={@active == crew}>
         <div><b>{crew.title}</b><small>{player(race, crew)}</small></div>
         <span
           class="lamps"

@@ -30,10 +30,12 @@ pub var race: Race = if @save.found is some(saved) {
 var is_following = false
 
 pub live game = @race.game
-pub live is_pages_turn = not @race.is_over() and not @race.is_person(@game.turn)
+pub live is_over = @race.is_over()
+pub live is_pages_turn = not @is_over and not @race.is_person(@game.turn)
 
-// The winner isn't announced until the last guest has stepped out.
-pub live champion: Crew? = if stage.is_moving { none } else { @game.winner() }
+// The result isn't announced until the picture has come to rest.
+pub live shows_result = @is_over and not stage.is_moving
+pub live champion: Crew? = if @shows_result { @game.winner() } else { none }
 
 // The moves that are on offer to whoever is at the screen.
 pub live choices: List<Move> = if stage.is_moving or @is_pages_turn { [] } else { @race.moves() }

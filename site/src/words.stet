@@ -46,6 +46,11 @@ pub fn outcome(game: Game, move: Move) -> Text {
   }
 }
 
+// What a move would do, if it were made now.
+pub fn preview(race: Race, move: Move) -> Text {
+  outcome(race.game, move) + if race.would_draw(move) { " This draws the game." } else { "" }
+}
+
 fn travel(before: Game, after: Game, car: Car) -> Text {
   verb = if after.floor(car) > before.floor(car) { "climbs" } else { "sinks" }
   "{letter(car)} {verb} to {place(after.floor(car))}"
@@ -77,8 +82,9 @@ pub fn gearing(rigging: Rigging, car: Car) -> Text {
   if cable.strands(owner(car)) == 1 { "fast" } else { "slow" }
 }
 
-// Whose turn it is, or who has won.
+// Whose turn it is, or how the game has ended.
 pub fn headline(race: Race) -> Text {
+  if race.is_drawn() { return "Drawn game" }
   crew = race.game.winner() else race.game.turn
   is_over = race.game.winner() is not none
   skill = race.setup.skill
