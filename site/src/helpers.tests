@@ -39,7 +39,8 @@ pub fn raced(moves: [Move], skill: Skill? = none, seed: Int = 1) -> Race {
   race
 }
 
-// The guests in A and F trade cars and trade back, which brings up the opening at every fourth move.
+// The guests in A and F trade cars and trade back, which brings up the opening at every fourth
+// move.
 pub fn trading_cars(move_count: Size) -> List<Move> {
   round: List<Move> = [:transfer(0, 5), :transfer(5, 0), :transfer(5, 0), :transfer(0, 5)]
   List.filled_by(move_count, index => round[index % 4])

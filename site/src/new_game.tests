@@ -1,6 +1,8 @@
-import test_tabs
-import ./helpers { neck_and_neck }
-import ./page_helpers { open_saved, saved_race }
+import json
+import test_tabs { BrowserTab, css, wait }
+import ./helpers { neck_and_neck, trading_cars }
+import ./page_helpers { open_saved, reload_with, saved_race }
+import ./saving { SavedRace }
 
 with test_tabs
 
@@ -10,4 +12,65 @@ test "N and then Enter doesn't throw away a game" {
   tab.press("enter")
   expect saved_race(tab).moves.size == 12
   expect tab.is_visible("Give up this game?") and tab.is_focused("Keep playing")
+}
+
+// Each kind of game, and whether it would be a loss to replace it.
+fn kinds_of_game() -> List<(SavedRace, Bool)> {
+  friend = SavedRace { setup: Setup { skill: none }, seed: 1, moves: [] }
+  page = SavedRace { ..friend, setup: Setup { first: :jade }, moves: [:drive(:iris, -1)] }
+  [
+    (friend, false),
+    (SavedRace { ..friend, moves: [:drive(:pearl, 1)] }, true),
+    (SavedRace { ..friend, moves: trading_cars(7) }, true),
+    (SavedRace { ..friend, moves: trading_cars(8) }, false),
+    (SavedRace { ..friend, moves: neck_and_neck() + [:drive(:rose, 2)] }, false),
+    (page, false),
+    (SavedRace { ..page, setup: Setup { first: :jade, skill: none } }, true),
+    (SavedRace { ..page, moves: page.moves + [:drive(:pearl, 1)] }, true),
+  ]
+}
+
+// How the tab comes by the game. If it's asleep, it still shows an earlier one that has ended.
+type Way = loaded | heard | asleep | asleep_and_plays_again
+
+fn is_asking(tab: BrowserTab) -> Bool { tab.is_visible("Give up this game?") }
+
+test "however a game is started, it asks first just if a person has moved in an unfinished one" {
+  set_time_limit(240s)
+  (saved, is_at_stake) = kinds_of_game()[each(0..kinds_of_game().size)]
+  answers: List<Text> = if is_at_stake {
+    ["Keep playing", "escape", "Give it up"]
+  } else {
+    ["none"]
+  }
+
+  for way in Way.all {
+    for answer in answers {
+      tab = open_saved(trading_cars(8), skill: none, seed: 2)
+      if way == :loaded { reload_with(tab, saved) }
+      if way != :asleep_and_plays_again {
+        tab.click("New game")
+        tab.click("The Orangery")
+      }
+
+      tab.store(:local, "race", json.encode(saved), is_heard: way == :heard)
+      tab.click(if way == :asleep_and_plays_again { "Play again" } else { "Start" })
+      expect is_asking(tab) == is_at_stake
+      if is_at_stake {
+        expect saved_race(tab) == saved
+        if answer == "escape" { tab.press(answer) } else { tab.click(answer) }
+      }
+
+      now = saved_race(tab)
+      if is_at_stake and answer != "Give it up" {
+        expect now == saved and tab.is_visible("Moves so far ({saved.moves.size})")
+      } else {
+        expect now.moves.is_empty() and now.seed != saved.seed
+        expect (now.setup.hotel == :orangery) == (way != :asleep_and_plays_again)
+      }
+
+      expect tab.count(css("dialog")) == 0
+      tab.close()
+    }
+  }
 }
