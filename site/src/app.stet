@@ -1,4 +1,5 @@
 import icons { Icon }
+import widgets/dialog
 import widgets/shortcuts { Command }
 import ./bell { BellSwitch }
 import ./board { Board }
@@ -22,15 +23,23 @@ import ./stage
 claim never uses opponent.choose except [Race.reply, Race.plan, session.hint]
 claim never uses journey.plan except [Race.plan]
 
+// A race is replaced only by code that has found it not to be at stake, or has had it given up.
+claim before session.replace_race(_) {
+  Race.is_at_stake returned false or dialog.confirm returned true
+}
+
 type Action = undo | hint | new_game | help | let_go
 
-const commands: List<Command<Action>> = [
-  Command { id: :undo, label: "Undo", keys: "u" },
-  Command { id: :hint, label: "Hint", keys: "h" },
-  Command { id: :new_game, label: "New game", keys: "n" },
-  Command { id: :help, label: "Rules", keys: "?" },
-  Command { id: :let_go, label: "Let go of a car", keys: "escape" },
-]
+// This isn't a constant, because the prover can't follow how a constant's keys are checked.
+fn commands() -> List<Command<Action>> {
+  [
+    Command { id: :undo, label: "Undo", keys: "u" },
+    Command { id: :hint, label: "Hint", keys: "h" },
+    Command { id: :new_game, label: "New game", keys: "n" },
+    Command { id: :help, label: "Rules", keys: "?" },
+    Command { id: :let_go, label: "Let go of a car", keys: "escape" },
+  ]
+}
 
 var is_setting_up = false
 var is_helping = false
@@ -53,7 +62,7 @@ view Page() {
   fn press(key: KeyEvent) {
     // A key that's held down counts once, or U would take back the whole game in a second.
     if key.repeat { return }
-    if @keys.press(key, commands) is some(action) { perform(action) }
+    if @keys.press(key, commands()) is some(action) { perform(action) }
   }
 
   <main on.keydown={press(event)}>
@@ -92,8 +101,9 @@ view Page() {
       />
     }
     if @is_helping {
-      <Help commands={commands} on.close={@is_helping = false}/>
+      <Help commands={commands()} on.close={@is_helping = false}/>
     }
+    <dialog.ConfirmDialog/>
   </main>
 }
 

@@ -159,7 +159,7 @@ test "two guests in one car both count" {
 }
 
 test "holding any shortcut's key does just what one press of it does" {
-  for command in commands {
+  for command in commands() {
     screens = [0, 12].map(repeats => {
       tab = open_saved(neck_and_neck())
       tab.key_down(command.keys)

@@ -1,7 +1,9 @@
 import json
-import test_tabs { BrowserTab, css, wait }
+import test_tabs { BrowserTab, css, open_tab, wait }
 import ./helpers { neck_and_neck, trading_cars }
-import ./page_helpers { open_saved, reload_with, saved_race }
+import ./page_helpers {
+  make_move, open_saved, open_with_friend, reload_with, saved_race, start_game,
+}
 import ./saving { SavedRace }
 
 with test_tabs
@@ -73,4 +75,38 @@ test "however a game is started, it asks first just if a person has moved in an 
       tab.close()
     }
   }
+}
+
+test "N, Enter and Enter keeps a game, and one that's been given up makes way for a new one" {
+  tab = open_with_friend()
+  make_move(tab, "Drive A to floor 5")
+  for key in ["n", "enter", "enter"] { tab.press(key) }
+  expect tab.is_visible("Moves so far (1)")
+  tab.reload()
+  expect tab.is_visible("Moves so far (1)")
+
+  for key in ["n", "enter"] { tab.press(key) }
+  tab.click("Give it up")
+  second = saved_race(tab)
+  expect second.moves.is_empty()
+  for key in ["n", "enter"] { tab.press(key) }
+  expect not is_asking(tab) and saved_race(tab).seed != second.seed
+}
+
+test "Start asks about a move that another tab has made since the dialog was opened" {
+  (tab, other) = (open_with_friend(), open_tab("/"))
+  tab.click("New game")
+  make_move(other, "Drive A to floor 5")
+  tab.click("Start")
+  expect is_asking(tab) and other.is_visible("Jade's turn")
+  tab.click("Give it up")
+  expect other.is_visible("Gold's turn")
+}
+
+test "a game that couldn't be saved is asked about too" {
+  tab = open_with_friend()
+  tab.set_storage_full(true)
+  make_move(tab, "Drive A to floor 5")
+  start_game(tab, [])
+  expect is_asking(tab)
 }

@@ -131,6 +131,14 @@ pub fn Race.can_undo(self) -> Bool {
   @last_turn_of_a_person() is not none
 }
 
+// Whether someone would lose a game of theirs if this race were replaced.
+pub fn Race.is_at_stake(self) -> Bool {
+  claim result
+    == (not @is_over() and any turn in @turns { turn.before.turn == :gold or @setup.skill is none })
+
+  @can_undo() and not @is_over()
+}
+
 // Takes back the last move that a person made, and the page's reply to it.
 pub fn Race.undo(edit self) {
   claim if not (old self).can_undo() { identical(self, old self) }

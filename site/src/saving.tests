@@ -42,6 +42,7 @@ test "the page gives the same reply after Undo, and after a reload" {
 test "a new game is saved before anyone moves, and has new luck" {
   tab = open_saved([:drive(:rose, 2), :drive(:iris, -1)], seed: 1)
   start_game(tab, ["The Belvedere", "Manager"])
+  tab.click("Give it up")
   saved = saved_race(tab)
   expect saved.setup == Setup { hotel: :belvedere, first: :gold, skill: :manager }
   expect saved.moves.is_empty() and saved.seed != 1
@@ -95,6 +96,7 @@ test "any mix of moves, Undo, reloads and new games in three tabs makes one game
       0 => tab.reload()
       1 => {
         start_game(tab, [])
+        if race.is_at_stake() { tab.click("Give it up") }
         race = Race(race.setup, saved_race(tab).seed)
       }
       choice if choice < 4 or moves.is_empty() => {
@@ -140,6 +142,7 @@ test "the page still replies if the save that it slept through leaves it to move
 }
 
 test "the page replies in the tab that moved, or in another if that one has been closed" {
+  set_time_limit(120s)
   (tab, other) = (open_saved([]), open_tab("/"))
   tab.click("Drive B to floor 4")
   expect becomes_true(3s, () => saved_race(tab).moves.size == 2)

@@ -1,5 +1,6 @@
 // The race that's on the screen, and what people and the page do to it.
 import storage
+import widgets/dialog
 import ./bell
 import ./building { Crew }
 import ./game { Move }
@@ -80,7 +81,25 @@ fn catches_up() -> Bool {
   @race != shown
 }
 
-pub fn start(setup: Setup) {
+pub action start(setup: Setup) {
+  skip if running
+
+  // It's the saved race that would be lost, even if this tab has slept through its moves.
+  _ = catches_up()
+  if await may_replace(@race) { replace_race(setup) }
+}
+
+fn may_replace(current: Race) -> Bool {
+  if not current.is_at_stake() { return true }
+  await dialog.confirm(
+    "Give up this game?",
+    accept: "Give it up",
+    decline: "Keep playing",
+    is_destructive: true,
+  )
+}
+
+fn replace_race(setup: Setup) {
   @race = new_race(setup)
   note_change()
   stage.jump_to(pose.at_rest(@game))

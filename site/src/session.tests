@@ -60,6 +60,7 @@ test "a new game cuts off a move, and has its own hotel's cars and bridges" {
   tab = open_tab("/")
   tab.click("Drive B to floor 4")
   start_game(tab, ["The Belvedere"])
+  tab.click("Give it up")
   wait(3s)
   expect car_floors(tab) == [4.0, 0.0, 6.0, 6.0, 0.0, 4.0] and tab.is_visible("Your turn")
   expect tab.count(css(".skybridge")) == 5 and tab.count(css(".holder")) == 0
