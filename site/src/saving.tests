@@ -1,6 +1,7 @@
 import random
 import test_tabs { BrowserTab, becomes_true, css, open_tab, wait }
 import ./building { cars }
+import ./helpers { draw_or_lose }
 import ./opponent { Skill }
 import ./words
 import ./page_helpers {
@@ -177,4 +178,16 @@ test "a save that an earlier visit wrote is still read, with every kind of move"
   tab.reload()
   expect car_floors(tab) == [3.0, 2.0, 3.0, 3.0, 2.0, 5.0]
   expect tab.is_visible("Moves so far (5)") and tab.is_visible("The manager is thinking…")
+}
+
+fn notices(tab: BrowserTab) -> List<Text> { tab.texts(css(".panel [role=alert]")) }
+
+test "a save that's cut short says so, until the next move" {
+  var moves: List<Move> = copy draw_or_lose()[..10]
+  moves[4] = :transfer(2, 3)
+  tab = open_saved(moves, skill: none)
+  expect tab.is_visible("Moves so far (4)")
+  expect notices(tab) == ["The saved game couldn't be played past move 4."]
+  tab.click("Drive B to floor 4")
+  expect notices(tab) == []
 }
