@@ -1,7 +1,7 @@
 import random
 import test_tabs { BrowserTab, becomes_true, css, open_tab, wait }
 import ./building { cars }
-import ./helpers { draw_or_lose }
+import ./helpers { draw_or_lose, neck_and_neck, trading_cars }
 import ./opponent { Skill }
 import ./words
 import ./page_helpers {
@@ -190,4 +190,48 @@ test "a save that's cut short says so, until the next move" {
   expect notices(tab) == ["The saved game couldn't be played past move 4."]
   tab.click("Drive B to floor 4")
   expect notices(tab) == []
+}
+
+fn save_text(moves: [Move]) -> Text {
+  json.encode(SavedRace { setup: Setup { skill: none }, seed: 1, moves })
+}
+
+// Each way in which a save can be whole or not, and what the page should say of it.
+fn kinds_of_save() -> List<(Text, List<Text>)> {
+  won = neck_and_neck() + [:drive(:rose, 2)]
+  unreadable: List<Text> = ["The saved game couldn't be read, so this is a new one."]
+  [
+    (save_text([]), []),
+    (save_text(won), []),
+    (save_text(trading_cars(8)), []),
+    (save_text([:transfer(2, 3)]), ["The saved game couldn't be played past move 0."]),
+    (save_text(won[..3] + [:drive(:rose, -1)]), ["The saved game couldn't be played past move 3."]),
+    (save_text(won + [:drive(:iris, -2)]), ["The saved game couldn't be played past move 19."]),
+    (save_text(trading_cars(40)), ["The saved game couldn't be played past move 8."]),
+    (save_text(won).first_bytes(90), unreadable),
+    (save_text(won).replace("rose", "ruby"), unreadable),
+    ("", unreadable),
+  ]
+}
+
+test "every tab tells of whatever a save has lost, until the game changes in any of them" {
+  (text, said) = kinds_of_save()[each(0..kinds_of_save().size)]
+  tab = open_tab("/")
+  expect notices(tab) == []
+  tab.store(:local, "race", text, is_heard: false)
+  tab.reload()
+  other = open_tab("/")
+  for key in ["h", "n", "escape"] { tab.press(key) }
+  wait(1m)
+  expect notices(tab) == said and notices(other) == said
+
+  if tab.is_enabled("Undo") { tab.click("Undo") } else { start_game(tab, []) }
+  expect notices(tab) == [] and notices(other) == []
+}
+
+test "a save from an older tab that has played on past a draw opens at the draw" {
+  tab = open_with_friend()
+  tab.store(:local, "race", save_text(trading_cars(40)))
+  expect tab.texts(css(".news strong")) == ["Drawn game"]
+  expect notices(tab) == ["The saved game couldn't be played past move 8."]
 }
