@@ -63,6 +63,7 @@ main {
   overflow-y: auto;
 }
 
+.panel > .alert { margin: 0 }
 .toolbar { display: flex; flex-wrap: wrap; justify-content: space-between }
 .toolbar button { padding-inline: 0.45rem }
 

@@ -17,6 +17,7 @@ import ./race { Race }
 import ./scores { Scores }
 import ./session
 import ./stage
+import ./words
 
 // No handler or task picks a strength of its own, apart from the hint's. That the hint is the
 // manager's move, and is shown and not played, is only tested.
@@ -81,6 +82,7 @@ view Page() {
       }
     </div>
     <div class="panel">
+      if session.loss is some(loss) { <p class="alert warning" role="alert">{words.notice(loss)}</p> }
       <Scores race={session.race}/>
       <News/>
       if not session.is_over { <Controls game={session.game}/> }

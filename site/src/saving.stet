@@ -30,6 +30,18 @@ pub fn unpack(saved: SavedRace) -> Race {
   race
 }
 
+// Why the race that was opened isn't all of the one that was saved.
+pub type Loss = cut_short(moves_kept: Int) | unreadable
+
+pub fn loss_from(saved: SavedRace, opened: Race) -> Loss? {
+  if opened.turns.size < saved.moves.size { :cut_short(opened.turns.size) } else { none }
+}
+
+// A loss is reported just when saving the race again wouldn't give the same save.
+pub proof fn no_loss_is_silent(saved: SavedRace) {
+  claim (loss_from(saved, unpack(saved)) is none) == (pack(unpack(saved)) == saved)
+}
+
 // A save and a reload give back the very race: its setup, its seed, its position and its past.
 pub proof fn reload_gives_the_race_back(race: Race) {
   claim unpack(pack(race)) == race

@@ -27,6 +27,9 @@ pub var race: Race = if @save.found is some(saved) {
   new_race(Setup {})
 }
 
+// What couldn't be opened of the save, until the race next changes.
+pub var loss: saving.Loss? = if @save.is_unreadable { :unreadable } else { saving.loss_from(@save.value, @race) }
+
 // Whether the latest change to the race was made in another tab.
 var is_following = false
 
@@ -61,6 +64,7 @@ fn new_race(setup: Setup) -> Race { Race(setup, Random.below(1_000_000)) }
 fn note_change() {
   @pointed = none
   @hinted = none
+  @loss = none
   @is_following = false
   @save.set(saving.pack(@race))
 }
@@ -68,6 +72,7 @@ fn note_change() {
 fn follow_another_tab() {
   saved = @save.found else return
   @race = saving.unpack(saved)
+  @loss = saving.loss_from(saved, @race)
   @hinted = none
   @is_following = true
   settle()

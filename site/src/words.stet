@@ -3,6 +3,7 @@ import ./building { Car, Crew, cars, lobby, owner, roof }
 import ./game { Game, Move }
 import ./race { Race }
 import ./rigging { Cable, Rigging }
+import ./saving { Loss }
 
 const letters = ["A", "B", "C", "D", "E", "F"]
 
@@ -94,6 +95,13 @@ pub fn headline(race: Race) -> Text {
   }
 
   if is_over { "The {skill.name} wins" } else { "The {skill.name} is thinking…" }
+}
+
+pub fn notice(loss: Loss) -> Text {
+  match loss {
+    :cut_short(moves_kept) => "The saved game couldn't be played past move {moves_kept}."
+    :unreadable => "The saved game couldn't be read, so this is a new one."
+  }
 }
 
 // The picture, for someone who can't see it.
