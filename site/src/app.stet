@@ -16,8 +16,11 @@ import ./plan { Notebook }
 import ./race { Race }
 import ./scores { Scores }
 import ./session
+import ./speaker { BrowserSpeaker, Speaker }
 import ./stage
 import ./words
+
+with Speaker = BrowserSpeaker {}
 
 // No handler or task picks a strength of its own, apart from the hint's. That the hint is the
 // manager's move, and is shown and not played, is only tested.
