@@ -1,5 +1,5 @@
 import test_tabs { BrowserTab, open_tab, wait }
-import ./page_helpers { open_saved }
+import ./page_helpers { car_floors, open_saved, start_game }
 
 with test_tabs, Speaker = FakeSpeaker {}
 
@@ -36,4 +36,38 @@ test "the bell doesn't ring for a drive that's undone on the way, and rings once
   tab.click("Drive A to the roof")
   wait(3s)
   expect notes_struck() == golds_bell
+}
+
+type Interruption = nothing | undo | new_game | another_tab | bell_off
+
+test "whatever cuts a drive off, and whenever, the bell rings just if the car was seen at the roof" {
+  (interruption, moment) = (each(Interruption.all), each(1, 4, 6))
+  tab = open_below_the_roof()
+  before = tab.stored(:local, "race")
+  tab.set_frame_rate(20)
+  tab.click("Drive A to the roof")
+  var is_due = false, is_wanted = true
+  for step in 0..12 {
+    if is_wanted and car_floors(tab)[0] == 8.0 { is_due = true }
+    expect notes_struck() == if is_due { golds_bell } else { [] }
+    if step == moment {
+      match interruption {
+        :nothing => {}
+        :undo => tab.press("u")
+        :new_game => {
+          start_game(tab, [])
+          tab.click("Give it up")
+        }
+        :another_tab => tab.store(:local, "race", before)
+        :bell_off => {
+          tab.click("Bell")
+          is_wanted = false
+        }
+      }
+    }
+
+    wait(200ms)
+  }
+
+  expect is_due == (interruption == :nothing or moment == 6)
 }
