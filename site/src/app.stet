@@ -32,6 +32,9 @@ claim before session.replace_race(_) {
   Race.is_at_stake returned false or dialog.confirm returned true
 }
 
+// Only the picture rings the bell.
+claim never uses bell.ring except [stage.show]
+
 type Action = undo | hint | new_game | help | let_go
 
 // This isn't a constant, because the prover can't follow how a constant's keys are checked.

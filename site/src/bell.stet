@@ -12,10 +12,20 @@ table notes(crew: Crew) -> (F64, F64) {
   :jade => (659.3, 523.3)
 }
 
-pub fn ring(crew: Crew, delay: Duration) {
-  if not @is_on.value { return }
-  Speaker.strike(notes(crew).0, delay)
-  Speaker.strike(notes(crew).1, delay + 180ms)
+// Some browsers allow a first sound only during a click, so this asks as a move is made.
+pub action get_ready() {
+  overlap if running
+
+  if @is_on.value { _ = await Speaker.wake() }
+}
+
+pub action ring(crew: Crew) {
+  overlap if running
+
+  // A note that's struck while the speaker is asleep would sound whenever it woke.
+  if not @is_on.value or await Speaker.wake() is not :awake { return }
+  Speaker.strike(notes(crew).0, 0s)
+  Speaker.strike(notes(crew).1, 180ms)
 }
 
 pub view BellSwitch() {

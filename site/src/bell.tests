@@ -1,4 +1,5 @@
-import test_tabs { BrowserTab, open_tab, wait }
+import test_tabs { BrowserTab, css, open_tab, wait }
+import ./helpers { neck_and_neck }
 import ./page_helpers { car_floors, open_saved, start_game }
 
 with test_tabs, Speaker = FakeSpeaker {}
@@ -6,6 +7,8 @@ with test_tabs, Speaker = FakeSpeaker {}
 type FakeSpeaker {}
 
 FakeSpeaker is Speaker {
+  fn wake(self) -> Speaker.wake { :awake }
+
   fn strike(self, _frequency: F64, _delay: Duration) {}
 }
 
@@ -70,4 +73,32 @@ test "whatever cuts a drive off, and whenever, the bell rings just if the car wa
   }
 
   expect is_due == (interruption == :nothing or moment == 6)
+}
+
+test "with reduced motion, the bell rings as the move is made" {
+  tab = open_below_the_roof()
+  tab.set_reduced_motion(true)
+  tab.click("Drive A to the roof")
+  expect notes_struck() == golds_bell
+}
+
+test "a ring that the browser won't allow is dropped, and doesn't sound with the next" {
+  tab = open_saved(neck_and_neck() + [:drive(:pearl, 1)])
+  refusal: Speaker.wake = each(:timed_out, :silent)
+  for _ in 0..2 { Speaker.wake.answer_next(refusal) }
+  wait(3s)
+  expect tab.is_visible(css(".result.jade")) and notes_struck() == []
+
+  tab.click("Undo")
+  wait(1s)
+  tab.click("Drive B to the roof")
+  wait(3s)
+  expect notes_struck() == golds_bell
+}
+
+test "a car that brings a guest of each crew rings both their bells" {
+  tab = open_saved([:drive(:rose, 2), :transfer(5, 1)], skill: none)
+  tab.click("Drive B to the roof")
+  wait(3s)
+  expect notes_struck() == golds_bell + [659.3, 523.3]
 }

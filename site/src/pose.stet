@@ -69,15 +69,16 @@ pub fn in_atrium(crew: Crew, floor: Int, place: Int) -> Point {
   }
 }
 
-// A pose to move to, and how long to take over it.
-pub data Keyframe { pose: Pose, time: Duration }
+// A pose to move to, how long to take over it, and the crews whose guests it brings to the roof.
+pub data Keyframe { pose: Pose, time: Duration, arrivals: List<Crew> = [] }
 
 // In a drive the cars move first, and then the guests get in and out.
 pub fn keyframes(game: Game, move: Move) -> List<Keyframe> {
-  settled = Keyframe { pose: at_rest(game.after(move)), time: 750ms }
+  after = game.after(move)
+  settled = Keyframe { pose: at_rest(after), time: 750ms }
   :drive(cable, notches) = move else return [settled]
   [
-    Keyframe { pose: wound(game, cable, F64(notches)), time: 450ms + 200ms * notches.abs() },
+    Keyframe { pose: wound(game, cable, F64(notches)), time: 450ms + 200ms * notches.abs(), arrivals: Crew.all.filter(crew => after.score(crew) > game.score(crew)) },
     settled,
   ]
 }

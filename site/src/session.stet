@@ -119,10 +119,7 @@ fn make(move: Move) {
   if catches_up() or not @race.play(move) { return }
   note_change()
   keyframes = pose.keyframes(before, move)
-  for crew in Crew.all {
-    if @game.score(crew) > before.score(crew) { bell.ring(crew, keyframes[0].time) }
-  }
-
+  if keyframes.any(keyframe => not keyframe.arrivals.is_empty()) { bell.get_ready() }
   stage.show(keyframes)
 }
 

@@ -2,6 +2,8 @@
 import browser
 
 pub port Speaker {
+  // A browser that won't allow sound doesn't refuse, but keeps the caller waiting until it does.
+  wake() within 300ms -> awake | silent
   strike(frequency: F64, delay: Duration)
 }
 
@@ -11,11 +13,19 @@ pub data BrowserSpeaker {}
 var audio: AudioContext? = none
 
 pub BrowserSpeaker is Speaker {
+  fn wake(self) -> Speaker.wake { if await wake_audio() { :awake } else { :silent } }
+
   fn strike(self, frequency: F64, delay: Duration) { play_note(frequency, delay) }
 }
 
-fn play_note(frequency: F64, delay: Duration) {
+fn wake_audio() -> Bool {
   if @audio is none and window.supports("AudioContext") { @audio = AudioContext() }
+  context = copy @audio else return false
+  if context.state != :running { await context.resume() catch _ { return false } }
+  context.state == :running
+}
+
+fn play_note(frequency: F64, delay: Duration) {
   context = @audio else return
   start = context.current_time + F64(delay.ms()) / 1000.0
   tone = OscillatorNode(context, frequency: frequency, type: :sine)

@@ -1,4 +1,5 @@
 // Moves the picture smoothly from one pose to the next.
+import ./bell
 import ./game { Game }
 import ./pose { Keyframe, Pose }
 
@@ -16,6 +17,7 @@ pub action show(keyframes: List<Keyframe>) {
     }
 
     @shown = keyframe.pose
+    for crew in keyframe.arrivals { bell.ring(crew) }
   }
 }
 
