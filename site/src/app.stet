@@ -88,7 +88,9 @@ view Page() {
       }
     </div>
     <div class="panel">
-      if session.loss is some(loss) { <p class="alert warning" role="alert">{words.notice(loss)}</p> }
+      if session.loss is some(loss) {
+        <p class="alert warning" role="alert">{words.notice(loss)}</p>
+      }
       <Scores race={session.race}/>
       <News/>
       if not session.is_over { <Controls game={session.game}/> }

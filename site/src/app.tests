@@ -22,7 +22,7 @@ test "a drive moves both cars, and its winch is then held" {
   make_move(tab, "Drive B to floor 4")
   expect car_floors(tab) == [4.0, 4.0, 8.0, 6.0, 0.0, 4.0]
   expect guest_places(tab, "gold")[1] == "B4"
-  expect tab.texts(css(".news p")) == ["B climbs to floor 4, and D sinks to floor 6."]
+  expect tab.texts(css(".news p")) == ["Gold: B climbs to floor 4, and D sinks to floor 6."]
   expect tab.texts(css(".winch.rose .holder")) == ["Gold holds"]
   expect tab.texts(css(".drives.rose small")) == ["Gold holds this winch"]
 }
@@ -41,10 +41,10 @@ test "a transfer moves a guest, and a reconnection moves two cables" {
   make_move(tab, "Drive B to floor 4")
   make_move(tab, "Transfer from F to B")
   expect guest_places(tab, "jade")[0] == "B4"
-  expect tab.texts(css(".news p")) == ["A Jade guest crosses from F to B on floor 4."]
+  expect tab.texts(css(".news p")) == ["Jade: A Jade guest crosses from F to B on floor 4."]
   make_move(tab, "Reconnect A and B")
   expect ["pearl", "rose", "iris"].map(cable => cable_ends(tab, cable)) == ["BF", "AD", "CE"]
-  expect tab.texts(css(".news p")) == ["A takes the Rose cable, and B takes the Pearl cable."]
+  expect tab.texts(css(".news p")) == ["Gold: A takes the Rose cable, and B takes the Pearl cable."]
 }
 
 test "guests who reach the roof are counted for their own crews" {
@@ -55,8 +55,9 @@ test "guests who reach the roof are counted for their own crews" {
 
   expect guest_places(tab, "gold")[1] == "-8" and guest_places(tab, "jade")[0] == "-8"
   expect tab.count(css(".gold .lit")) == 1 and tab.count(css(".jade .lit")) == 1
-  expect tab.texts(css(".news p"))
-    == ["B climbs to the roof, and D sinks to floor 4. A Gold guest arrives. A Jade guest arrives."]
+  expect tab.texts(css(".news p")) == [
+    "Gold: B climbs to the roof, and D sinks to floor 4. A Gold guest arrives. A Jade guest arrives.",
+  ]
 }
 
 test "a cable is drawn at one length all through a drive" {
@@ -155,7 +156,7 @@ test "two guests in one car both count" {
   )
   expect tab.count(css(".gold .lit")) == 2 and tab.count(css(".jade .lit")) == 0
   expect tab.texts(css(".news p"))
-    == ["B climbs to the roof, and D sinks to floor 4. Two Gold guests arrive."]
+    == ["Gold: B climbs to the roof, and D sinks to floor 4. Two Gold guests arrive."]
 }
 
 test "holding any shortcut's key does just what one press of it does" {

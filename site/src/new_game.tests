@@ -80,6 +80,7 @@ test "however a game is started, it asks first just if a person has moved in an 
 test "N, Enter and Enter keeps a game, and one that's been given up makes way for a new one" {
   tab = open_with_friend()
   make_move(tab, "Drive A to floor 5")
+  expect tab.texts(css(".news p")) == ["Gold: A climbs to floor 5, and F sinks to floor 3."]
   for key in ["n", "enter", "enter"] { tab.press(key) }
   expect tab.is_visible("Moves so far (1)")
   tab.reload()

@@ -9,7 +9,7 @@ pub view News() {
       lead = if session.pointed is none { "Hint" } else { "If you do" }
       <p class="preview">"{lead}: {words.preview(session.race, move)}"</p>
     } else if session.race.turns.last() is some(turn) {
-      <p>{words.outcome(turn.before, turn.move)}</p>
+      <p>"{turn.before.turn.title}: {words.outcome(turn.before, turn.move)}"</p>
     } else {
       <p>
         "Bring three guests to the roof. Click an arrow or drag a car to drive it. Every climb sends a rival car down."
