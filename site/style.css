@@ -94,4 +94,9 @@ dialog h2 { color: #f3dcb2; font: 1.5rem var(--font-heading); letter-spacing: 0;
 
   /* A swipe on the hotel doesn't scroll, so it mustn't fill a short screen. */
   .stage { grid-area: auto; justify-self: center; width: min(100%, 77svh) }
+
+  /* The result goes under the hotel, which makes room for it if it has to. */
+  @media (orientation: portrait) {
+    main:has(.result) .stage { max-width: calc(100svh - 17rem) }
+  }
 }

@@ -79,6 +79,8 @@ view Page() {
     </header>
     <div class="stage">
       <Board game={session.game} pose={stage.shown}/>
+    </div>
+    <div class="panel">
       if session.shows_result {
         <Result
           race={session.race}
@@ -86,8 +88,6 @@ view Page() {
           on.change_game={perform(:new_game)}
         />
       }
-    </div>
-    <div class="panel">
       if session.loss is some(loss) {
         <p class="alert warning" role="alert">{words.notice(loss)}</p>
       }

@@ -11,23 +11,22 @@ circle:nth-child(3) { stroke-width: 4; stroke-dasharray: 0 20.1 }
 }
 
 .result {
-  position: absolute;
-  inset: 42% 0 auto;
-  width: min(22rem, 90%);
-  margin-inline: auto;
-  padding: 1.25rem;
+  padding: 0.75rem;
   border: 1px solid var(--crew);
-  border-radius: 16px;
+  border-radius: var(--radius);
   background: #0d1232ee;
-  box-shadow: 0 0 3rem -0.75rem var(--crew);
+  box-shadow: inset 0 0 2rem -1rem var(--crew);
   text-align: center;
-  animation: rise 0.5s ease-out;
+  animation: fade-in 0.5s ease-out;
 }
 
 .drawn { --crew: #f3dcb2 }
-h2 { color: var(--crew); font: 2rem var(--font-heading); letter-spacing: 0; text-transform: none }
+h2 { color: var(--crew); font: 1.75rem var(--font-heading); letter-spacing: 0; text-transform: none }
 p { margin: 0.25rem 0 0 }
-.row { justify-content: center; margin-top: 1rem }
+.row { justify-content: center; margin-top: 0.75rem }
 
-@keyframes rise { from { opacity: 0; translate: 0 2rem } }
+/* A button takes the focus as the card appears, and this brings all of the card into view with it. */
+button { scroll-margin-block: 9rem 1rem }
+
+@keyframes fade-in { from { opacity: 0 } }
 @media (prefers-reduced-motion: reduce) { .burst > g, .result { animation: none } }

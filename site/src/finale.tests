@@ -112,3 +112,37 @@ test "the rules say when a game is drawn" {
   tab.click("Rules")
   expect tab.has_text(css("dialog"), "drawn when a position comes up for the third time")
 }
+
+fn expect_result_in_view(tab: BrowserTab, width: Int, height: Int) {
+  card = tab.bounding_box(css(".result"))
+  expect not card.overlaps(tab.bounding_box(css(".board")))
+  expect card.x >= 0.0 and card.x + card.width <= F64(width)
+  expect card.y >= max(tab.bounding_box(css(".panel")).y, 0.0)
+  expect card.y + card.height <= F64(height)
+}
+
+test "the tallest result is clear of the hotel and in view, on any desktop or upright phone" {
+  set_time_limit(120s)
+  tab = open_saved(neck_and_neck() + [:transfer(1, 4), :drive(:iris, -2)])
+  for (width, height) in [
+    (320, 480), (320, 568), (360, 640), (375, 553), (390, 844), (768, 1024), (800, 800), (801, 800),
+    (1024, 600), (1280, 800), (1920, 1080),
+  ] {
+    tab.resize(width, height)
+    expect tab.bounding_box(css("h1")).y >= 0.0
+    expect_result_in_view(tab, width, height)
+  }
+}
+
+test "the result comes into view for someone who had scrolled down the log" {
+  set_time_limit(120s)
+  (width, height) = each((375, 667), (1024, 600))
+  tab = open_saved(neck_and_neck(), skill: none)
+  tab.resize(width, height)
+  tab.set_frame_rate(4)
+  tab.click("Moves so far (18)")
+  tab.click("Drive B to the roof")
+  tab.scroll_by(css(".news"), 0.0, each(60.0, 450.0))
+  wait(3s)
+  expect_result_in_view(tab, width, height)
+}
