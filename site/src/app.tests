@@ -15,6 +15,7 @@ test "the hotel is drawn as the game begins" {
   expect guest_places(tab, "gold") == ["A4", "B0", "-0", "-0", "-0"]
   expect guest_places(tab, "jade") == ["F4", "E0", "-0", "-0", "-0"]
   expect tab.count(css(".skybridge")) == 3
+  expect tab.texts(css(".cab")) == ["A", "B", "C", "D", "E", "F"]
 }
 
 test "a drive moves both cars, and its winch is then held" {

@@ -14,5 +14,6 @@ polyline { fill: none; stroke-linejoin: round }
 .window { fill: #141a38; stroke: var(--crew); stroke-width: 2.5 }
 .light { fill: var(--crew); opacity: 0.16 }
 .trim { fill: var(--crew) }
+.letter { fill: #fff0c9; font-size: 17px; font-weight: 700; text-anchor: middle }
 .draggable { cursor: grab }
 .draggable:active { cursor: grabbing }

@@ -93,5 +93,6 @@ pub view Cab(car: Car, floor: F64, is_draggable: Bool, ...g) {
       class="trim"
       d="M {@corner} -42 q 0 -6 6 -6 h 48 q 6 0 6 6 Z M {@corner} 0 h {car_width} v 4 h {-car_width} Z"
     />
+    <text class="letter" y="-20">{words.letter(car)}</text>
   </g>
 }

@@ -120,7 +120,7 @@ fn neighbors(game: Game) -> List<Text> {
 
 // Crowded positions are rare, so this looks through many games, and draws each position in which
 // two marks are neighbors in a new way.
-test "no mark covers any of another" {
+test "no mark covers any of another, and no mark or guest covers a car's letter" {
   set_time_limit(240s)
   tab = open_tab("/")
   var seen = Set<Text>(), rng = random.new(1)
@@ -149,5 +149,10 @@ fn expect_marks_apart(tab: BrowserTab, hotel: Hotel, played: [Move]) {
   faces = tab.bounding_boxes(css(".mark .face"))
   for index, face in faces {
     expect faces[..index].filter(other => other.overlaps(face)) == []
+  }
+
+  covers = faces + tab.bounding_boxes(css(".guest, .tie"))
+  for letter in tab.bounding_boxes(css(".cab .letter")) {
+    expect covers.filter(cover => cover.overlaps(letter)) == []
   }
 }

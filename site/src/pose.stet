@@ -7,7 +7,9 @@ import ./rigging { Cable }
 import ./whereabouts { place_of }
 
 const queue_length = 3
-const seat_offset = 13.0
+
+// The seats leave room between them for the car's letter.
+const seat_offset = 18.0
 
 pub data Figure { key guest: Guest, feet: Point }
 
@@ -78,7 +80,11 @@ pub fn keyframes(game: Game, move: Move) -> List<Keyframe> {
   settled = Keyframe { pose: at_rest(after), time: 750ms }
   :drive(cable, notches) = move else return [settled]
   [
-    Keyframe { pose: wound(game, cable, F64(notches)), time: 450ms + 200ms * notches.abs(), arrivals: Crew.all.filter(crew => after.score(crew) > game.score(crew)) },
+    Keyframe {
+      pose: wound(game, cable, F64(notches)),
+      time: 450ms + 200ms * notches.abs(),
+      arrivals: Crew.all.filter(crew => after.score(crew) > game.score(crew)),
+    },
     settled,
   ]
 }

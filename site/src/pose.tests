@@ -29,5 +29,5 @@ test "of two guests in a car, only the one who crosses is drawn moving" {
   before = at_rest(game).figures
   moved = at_rest(game.after(:transfer(1, 5))).figures.filter(figure => not before.has(figure))
   expect moved
-    == [Figure { guest: Guest { crew: :gold, number: 0 }, feet: Point { x: 719.0, y: 472.0 } }]
+    == [Figure { guest: Guest { crew: :gold, number: 0 }, feet: Point { x: 724.0, y: 472.0 } }]
 }
