@@ -67,6 +67,17 @@ pub fn choose(game: Game, skill: Skill, earlier: [Game], seed: Int) -> Move? {
     every other in shortlist(game) { is_as_good(game, skill, earlier, move, other) }
   }
 
+  // It never draws a game that it sees how to win, or walks into a loss when it could draw.
+  claim if result is some(move) {
+    every other in shortlist(game) {
+      if draws(game.after(move), earlier) {
+        draws(game.after(other), earlier) or outlook(game, skill, other) < search.victory
+      } else {
+        not draws(game.after(other), earlier) or outlook(game, skill, move) > -search.victory
+      }
+    }
+  }
+
   candidates = shortlist(game)
   if candidates.is_empty() { return none }
   candidates[best_index(game, candidates, skill, earlier, seed)]
@@ -149,10 +160,14 @@ spec fn is_as_good(game: Game, skill: Skill, earlier: [Game], move: Move, other:
 }
 
 spec fn merit(game: Game, skill: Skill, earlier: [Game], move: Move) -> Int {
-  next = game.after(move)
-  match times_seen(next, earlier) {
-    0 => -search.worth(next, skill.depth - 1)
-    1 => -search.worth(next, skill.depth - 1) - repeat_penalty
+  match times_seen(game.after(move), earlier) {
+    0 => outlook(game, skill, move)
+    1 => outlook(game, skill, move) - repeat_penalty
     else => 0
   }
+}
+
+// What a move is worth as far as this strength looks ahead, with no thought of the game's past.
+spec fn outlook(game: Game, skill: Skill, move: Move) -> Int {
+  -search.worth(game.after(move), skill.depth - 1)
 }

@@ -1,7 +1,9 @@
-// The rules as a player reads them, each proved of the code in game.stet. They have their own
+// The rules as a player reads them, each proved of game.stet or race.stet. They have their own
 // numbers, and not the code's constants, so that a slip in one of those is caught too.
 import ./building { Car, Crew, owner }
 import ./game { Game, Move }
+import ./race { Race }
+import ./repetition { is_same_position }
 import ./rigging { Cable, Notches }
 
 // A move is refused for these reasons, and for no other.
@@ -94,4 +96,31 @@ pub proof fn says_who_wins(game: Game, move: Move) {
     } else {
       none
     }
+}
+
+// These make two positions the same, and nothing else counts.
+pub proof fn says_what_a_position_is(first: Game, second: Game) {
+  spec have_same_crews = every crew: Crew {
+    first.score(crew) == second.score(crew)
+      and every cable: Cable { first.holds(crew, cable) == second.holds(crew, cable) }
+  }
+
+  spec have_same_cars = every car: Car {
+    first.floor(car) == second.floor(car)
+      and first.rigging.cable_of(car) == second.rigging.cable_of(car)
+      and every crew: Crew {
+        first.cabins[car].count(crew) == second.cabins[car].count(crew)
+      }
+  }
+
+  claim is_same_position(first, second)
+    == (first.turn == second.turn and have_same_crews and have_same_cars)
+}
+
+// A game ends just at three guests or a position's third time, and no move follows.
+pub proof fn says_when_a_game_ends(race: Race, move: Move) {
+  spec times = race.positions().count(position => is_same_position(position, race.game))
+  claim race.is_drawn() == (times >= 3)
+  claim race.is_over() == (times >= 3 or any crew: Crew { race.game.score(crew) >= 3 })
+  claim race.allows(move) == (not race.is_over() and is_legal(race.game, move))
 }

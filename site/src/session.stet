@@ -28,7 +28,11 @@ pub var race: Race = if @save.found is some(saved) {
 }
 
 // What couldn't be opened of the save, until the race next changes.
-pub var loss: saving.Loss? = if @save.is_unreadable { :unreadable } else { saving.loss_from(@save.value, @race) }
+pub var loss: saving.Loss? = if @save.is_unreadable {
+  :unreadable
+} else {
+  saving.loss_from(@save.value, @race)
+}
 
 // Whether the latest change to the race was made in another tab.
 var is_following = false

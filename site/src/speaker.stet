@@ -13,7 +13,9 @@ pub data BrowserSpeaker {}
 var audio: AudioContext? = none
 
 pub BrowserSpeaker is Speaker {
-  fn wake(self) -> Speaker.wake { if await wake_audio() { :awake } else { :silent } }
+  fn wake(self) -> Speaker.wake {
+    if await wake_audio() { :awake } else { :silent }
+  }
 
   fn strike(self, frequency: F64, delay: Duration) { play_note(frequency, delay) }
 }
@@ -21,7 +23,10 @@ pub BrowserSpeaker is Speaker {
 fn wake_audio() -> Bool {
   if @audio is none and window.supports("AudioContext") { @audio = AudioContext() }
   context = copy @audio else return false
-  if context.state != :running { await context.resume() catch _ { return false } }
+  if context.state != :running {
+    await context.resume() catch _ { return false }
+  }
+
   context.state == :running
 }
 
