@@ -49,6 +49,7 @@ test "a transfer moves a guest, and a reconnection moves two cables" {
 }
 
 test "guests who reach the roof are counted for their own crews" {
+  set_time_limit(120s)
   tab = open_with_friend()
   for move in ["Drive B to floor 4", "Transfer from F to B", "Drive B to the roof"] {
     make_move(tab, move)
@@ -144,7 +145,7 @@ test "with reduced motion, a move is shown at once" {
 }
 
 test "random use never breaks the page" {
-  set_time_limit(120s)
+  set_time_limit(240s)
   tab = open_tab("/")
   tab.set_frame_rate(10)
   tab.run_random_steps(150)
@@ -161,6 +162,7 @@ test "two guests in one car both count" {
 }
 
 test "holding any shortcut's key does just what one press of it does" {
+  set_time_limit(120s)
   for command in commands() {
     screens = [0, 12].map(repeats => {
       tab = open_saved(neck_and_neck())

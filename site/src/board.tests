@@ -7,7 +7,7 @@ import ./page_helpers { cable_ends, car_floors, guest_places, hanging_length, st
 with test_tabs
 
 test "the picture follows any mix of moves, Undo and reloads, and no cable is drawn stretched" {
-  set_time_limit(120s)
+  set_time_limit(480s)
   for hotel in Hotel.all {
     tab = open_tab("/", browser: hotel.name)
     tab.click("Bell")

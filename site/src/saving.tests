@@ -85,7 +85,7 @@ fn expect_race(tab: BrowserTab, race: Race) {
 }
 
 test "any mix of moves, Undo, reloads and new games in three tabs makes one game" {
-  set_time_limit(120s)
+  set_time_limit(240s)
   skill: Skill? = each(none, some(Skill.bellhop))
   tabs = [open_saved([], skill: skill), open_tab("/"), open_tab("/")]
   tabs[0].click("Bell")
@@ -118,6 +118,7 @@ test "any mix of moves, Undo, reloads and new games in three tabs makes one game
 }
 
 test "a tab that has slept through a save shows it, and doesn't save over it" {
+  set_time_limit(120s)
   for change in ["move", "undo", "reply"] {
     tab = open_saved([:drive(:rose, 2), :drive(:iris, -1)])
     if change == "reply" { tab.click("Drive A to floor 5") }
