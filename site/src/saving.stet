@@ -4,7 +4,9 @@ import json { Json }
 import ./game { Move }
 import ./race { Race, Setup, position }
 
-pub data SavedRace { setup: Setup, seed: Int, moves: List<Move> }
+// The page's reply may save over a damaged save before anyone has seen the notice, so it passes on
+// what was lost as `earlier_loss`.
+pub data SavedRace { setup: Setup, seed: Int, moves: List<Move>, earlier_loss: Loss? = none }
 
 pub SavedRace is Json
 
@@ -33,8 +35,14 @@ pub fn unpack(saved: SavedRace) -> Race {
 // Why the race that was opened isn't all of the one that was saved.
 pub type Loss = cut_short(moves_kept: Int) | unreadable
 
+pub Loss is Json
+
 pub fn loss_from(saved: SavedRace, opened: Race) -> Loss? {
-  if opened.turns.size < saved.moves.size { :cut_short(opened.turns.size) } else { none }
+  if opened.turns.size < saved.moves.size {
+    :cut_short(opened.turns.size)
+  } else {
+    saved.earlier_loss
+  }
 }
 
 // A loss is reported just when saving the race again wouldn't give the same save.

@@ -236,3 +236,22 @@ test "a save from an older tab that has played on past a draw opens at the draw"
   expect tab.texts(css(".news strong")) == ["Drawn game"]
   expect notices(tab) == ["The saved game couldn't be played past move 8."]
 }
+
+test "the page's reply leaves the notice in every tab, and a person's next change clears it" {
+  set_time_limit(120s)
+  said: List<Text> = ["The saved game couldn't be played past move 3."]
+  tab = open_saved([:drive(:rose, 2), :transfer(5, 0), :drive(:rose, 2), :transfer(2, 3)])
+  other = open_tab("/")
+  expect notices(tab) == said and tab.is_visible("Moves so far (3)")
+  wait(3s)
+  expect tab.is_visible("Moves so far (4)") and other.is_visible("Moves so far (4)")
+  expect notices(tab) == said and notices(other) == said
+  other.reload()
+  expect notices(other) == said
+
+  tab.click(each("Drive B to floor 4", "Undo"))
+  expect notices(tab) == [] and notices(other) == []
+  wait(4s)
+  other.reload()
+  expect notices(tab) == [] and notices(other) == []
+}

@@ -27,7 +27,7 @@ pub var race: Race = if @save.found is some(saved) {
   new_race(Setup {})
 }
 
-// What couldn't be opened of the save, until the race next changes.
+// What couldn't be opened of the save, until a person next changes the race.
 pub var loss: saving.Loss? = if @save.is_unreadable {
   :unreadable
 } else {
@@ -65,12 +65,12 @@ pub fn hint() {
 
 fn new_race(setup: Setup) -> Race { Race(setup, Random.below(1_000_000)) }
 
-fn note_change() {
+fn note_change(is_by_person: Bool = true) {
   @pointed = none
   @hinted = none
-  @loss = none
+  if is_by_person { @loss = none }
   @is_following = false
-  @save.set(saving.pack(@race))
+  @save.set(saving.SavedRace { ..saving.pack(@race), earlier_loss: @loss })
 }
 
 fn follow_another_tab() {
@@ -121,7 +121,7 @@ pub fn play(move: Move) {
 fn make(move: Move) {
   before = copy @game
   if catches_up() or not @race.play(move) { return }
-  note_change()
+  note_change(is_by_person: @race.is_person(before.turn))
   keyframes = pose.keyframes(before, move)
   if keyframes.any(keyframe => not keyframe.arrivals.is_empty()) { bell.get_ready() }
   stage.show(keyframes)
