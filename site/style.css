@@ -61,6 +61,7 @@ main {
   min-height: 0;
   padding-block: 0.75rem;
   overflow-y: auto;
+  container-type: inline-size;
 }
 
 .panel > .alert { margin: 0 }
@@ -87,7 +88,16 @@ dialog h2 { color: #f3dcb2; font: 1.5rem var(--font-heading); letter-spacing: 0;
   html { font-size: 120% }
 }
 
-@media (max-width: 700px), (max-aspect-ratio: 1) {
+/* A small phone that's held sideways keeps the panel beside the hotel, and narrows it. */
+@media (560px <= width <= 700px) and (height <= 500px) {
+  main { grid-template-columns: minmax(0, 103dvh) 18rem; column-gap: 0.5rem; padding-inline: 0.25rem }
+  main > header { margin-top: 0.25rem }
+  h1 { font-size: 1.3rem }
+  .panel { gap: 0.5rem; padding-top: 0.25rem }
+}
+
+/* Any other narrow window has the panel under the hotel. */
+@media (width < 560px), (width <= 700px) and (height > 500px), (max-aspect-ratio: 1) {
   main { grid-template-columns: minmax(0, 46rem); align-content: start; height: auto; padding: 0.5rem }
   main > header { margin: 0 0.25rem }
   h1 { font-size: 1.4rem }

@@ -179,9 +179,24 @@ test "holding any shortcut's key does just what one press of it does" {
   }
 }
 
-test "a phone that's held sideways can be scrolled down to the buttons" {
+test "a phone that's held sideways has the panel beside the hotel, with buttons in sight" {
   tab = open_tab("/")
-  tab.resize(667, 375)
+  for (width, height) in [(568, 320), (640, 360), (667, 375), (844, 390)] {
+    tab.resize(width, height)
+    (board, panel) = (tab.bounding_box(css(".board")), tab.bounding_box(css(".panel")))
+    expect board.x + board.width <= panel.x and panel.x + panel.width <= F64(width)
+    expect board.width > 0.8 * F64(height)  // With the panel under it, that would be 0.77.
+    expect not tab.overflows_horizontally(css(".panel"))
+
+    drives = tab.bounding_boxes(css(".drives button"))
+    in_sight = drives.count(button => button.y + button.height <= F64(height))
+    expect in_sight >= if height < 375 { 4 } else { drives.size }
+  }
+}
+
+test "a sideways window that's too narrow for that can be scrolled down to the buttons" {
+  tab = open_tab("/")
+  tab.resize(559, 375)
   tab.finger_down(css("main"), 100.0, 350.0)
   tab.finger_move(css("main"), 100.0, 100.0)
   tab.finger_up()
@@ -191,8 +206,8 @@ test "a phone that's held sideways can be scrolled down to the buttons" {
 // A swipe on the hotel is kept for dragging cars, so the page is scrolled by what's around it.
 test "at any size of window, the whole hotel shows and leaves room to scroll by" {
   tab = open_tab("/")
-  for width in [320, 390, 568, 667, 700, 701, 844, 1024, 1600] {
-    for height in [320, 375, 568, 700, 844, 1024] {
+  for width in [320, 390, 559, 560, 568, 667, 700, 701, 844, 1024, 1600] {
+    for height in [320, 375, 500, 501, 568, 700, 844, 1024] {
       tab.resize(width, height)
       board = tab.bounding_box(css(".board"))
       expect board.y >= 0.0 and board.y + board.height <= F64(height) + 0.5

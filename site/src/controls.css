@@ -28,3 +28,9 @@ button {
 }
 
 button.aimed { background: var(--crew); color: var(--night) }
+
+@container (width <= 18rem) {
+  .controls { padding: 0.5rem }
+  .drives b { width: 1rem }
+  button { min-width: 2.25rem; padding-inline: 0.2rem }
+}
