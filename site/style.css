@@ -68,6 +68,9 @@ main {
 .toolbar { display: flex; flex-wrap: wrap; justify-content: space-between }
 .toolbar button { padding-inline: 0.45rem }
 
+/* A disabled button would swallow a tap that should drop a preview. */
+@media (any-pointer: coarse) { .toolbar button:disabled { pointer-events: none } }
+
 main > header { display: flex; align-items: center; justify-content: space-between; margin-top: 0.9rem }
 main > header button { background: none }
 h1 { margin: 0; color: #f3dcb2; font-size: 1.75rem; font-weight: 400; letter-spacing: 0 }
@@ -98,7 +101,7 @@ dialog h2 { color: #f3dcb2; font: 1.5rem var(--font-heading); letter-spacing: 0;
 
 /* Any other narrow window has the panel under the hotel. */
 @media (width < 560px), (width <= 700px) and (height > 500px), (max-aspect-ratio: 1) {
-  main { grid-template-columns: minmax(0, 46rem); align-content: start; height: auto; padding: 0.5rem }
+  main { grid-template: none / minmax(0, 46rem); align-content: start; height: auto; min-height: 100svh; padding: 0.5rem }
   main > header { margin: 0 0.25rem }
   h1 { font-size: 1.4rem }
 

@@ -9,6 +9,7 @@ import ./finale { Result }
 import ./help { Help }
 import ./journey
 import ./logbook { Logbook }
+import ./marks
 import ./new_game { NewGame }
 import ./news { News }
 import ./opponent
@@ -72,7 +73,7 @@ view Page() {
     if @keys.press(key, commands()) is some(action) { perform(action) }
   }
 
-  <main on.keydown={press(event)}>
+  <main on.keydown={press(event)} on.pointerdown={marks.note_press(event)} on.click={session.forget_tap()}>
     <header>
       <h1>"Counterweights " <em>"in Glass"</em></h1>
       <BellSwitch/>

@@ -8,6 +8,17 @@ import ./words
 
 const doorway_spacing = 42.0
 
+// Safari says that every click is a mouse's, so this goes by the press that came before it.
+var is_finger = false
+
+pub fn note_press(event: PointerEvent) { @is_finger = event.touch }
+
+fn choose(move: Move, event: PointerEvent) {
+  // The page takes any click that reaches it for a tap elsewhere.
+  event.stop_propagation()
+  if @is_finger { session.tap(move) } else { session.play(move) }
+}
+
 pub view Marks(game: Game, moves: List<Move>) {
   <g class={game.turn.name}>
     for move in moves key move {
@@ -18,7 +29,7 @@ pub view Marks(game: Game, moves: List<Move>) {
         data-move={words.command(game, move)}
         on.pointermove={session.aim(move)}
         on.pointerleave={session.aim(none)}
-        on.click={session.play(move)}
+        on.click={choose(move, event)}
       >
         match move {
           :drive(cable, notches) => <Landing

@@ -3,7 +3,8 @@ import test_tabs { BrowserTab, css, open_tab, wait }
 import ./building { owner }
 import ./hotel { Hotel }
 import ./page_helpers {
-  cable_ends, car_floors, guest_places, mark, open_saved, open_with_friend, places, reload_with,
+  cable_ends, car_floors, guest_places, mark, open_on_phone, open_saved, open_with_friend, places,
+  reload_with,
 }
 import ./race { Setup }
 import ./saving { SavedRace }
@@ -81,6 +82,70 @@ test "the outer cars' reconnection isn't hidden by a transfer into the car betwe
   expect not reconnection.overlaps(
     tab.bounding_box(css("[data-move='Transfer from E to B'] .face"))
   )
+}
+
+test "a finger's first tap on a mark previews it, and its second on the same mark makes the move" {
+  tab = open_on_phone()
+  tab.tap(mark("Drive A to floor 5"))
+  wait(2s)
+  expect tab.texts(css(".news p")) == ["If you do: A climbs to floor 5, and F sinks to floor 3."]
+  expect places(tab, ".phantom") == ["A5", "F3"]
+  tab.tap(mark("Drive A to floor 6"))
+  wait(2s)
+  expect tab.texts(css(".news p")) == ["If you do: A climbs to floor 6, and F sinks to floor 2."]
+  expect car_floors(tab) == [4.0, 0.0, 8.0, 8.0, 0.0, 4.0] and tab.is_disabled("Undo")
+  tab.tap(mark("Drive A to floor 6"))
+  wait(1s)
+  expect car_floors(tab) == [6.0, 0.0, 8.0, 8.0, 0.0, 2.0] and tab.count(css(".phantom")) == 0
+}
+
+// Taps the middle of a target, even if it's a disabled button.
+fn touch(tab: BrowserTab, target: Str) {
+  box = tab.bounding_box(target)
+  tab.finger_down(css("main"), box.x + box.width / 2.0, box.y + box.height / 2.0)
+  tab.finger_up()
+  wait(500ms)
+}
+
+test "a tap anywhere else drops the preview, so the mark needs two more" {
+  set_time_limit(120s)
+  tab = open_on_phone()
+  for elsewhere in [css(".board"), css("#car-1"), css("h1"), css(".news"), "Bell", "Undo"] {
+    touch(tab, mark("Transfer from A to F"))
+    expect places(tab, ".phantom") == ["F4"]
+    touch(tab, elsewhere)
+    expect tab.count(css(".phantom")) == 0 and tab.is_disabled("Undo")
+  }
+}
+
+test "a hinted mark needs two taps too, and a tap's preview goes when the game changes" {
+  tab = open_on_phone()
+  reload_with(tab, SavedRace { setup: Setup { skill: none }, seed: 1, moves: [] })
+  before = tab.stored(:local, "race")
+  tab.tap("Hint")
+  hinted = mark(tab.attribute(css("button.aimed"), "aria-label") else "")
+  tab.tap(hinted)
+  expect tab.texts(css(".news p"))[0].starts_with("If you do: ") and tab.is_disabled("Undo")
+  tab.tap(hinted)
+  wait(2s)
+  tab.tap(mark("Drive E to floor 2"))
+  expect tab.count(css(".phantom")) == 2 and tab.is_visible("Moves so far (1)")
+  tab.store(:local, "race", before)
+  wait(1s)
+  expect tab.count(css(".phantom")) == 0 and tab.is_disabled("Undo")
+}
+
+test "on a touch screen, a button or a mouse still moves at once" {
+  tab = open_on_phone()
+  tab.tap(mark("Drive A to floor 5"))
+  if each(true, false) {
+    tab.tap("Drive A to floor 6")
+  } else {
+    tab.click(mark("Drive A to floor 6"))
+  }
+
+  wait(1s)
+  expect car_floors(tab)[0] == 6.0
 }
 
 // What kind of mark a move has, and the shaft and floor that it's drawn by.

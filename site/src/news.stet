@@ -6,7 +6,7 @@ pub view News() {
   <div class="news" role="status">
     <strong>{words.headline(session.race)}</strong>
     if session.aimed is some(move) {
-      lead = if session.pointed is none { "Hint" } else { "If you do" }
+      lead = if session.shows_hint { "Hint" } else { "If you do" }
       <p class="preview">"{lead}: {words.preview(session.race, move)}"</p>
     } else if session.race.turns.last() is some(turn) {
       <p>"{turn.before.turn.title}: {words.outcome(turn.before, turn.move)}"</p>

@@ -1,6 +1,6 @@
 // Helps page tests to make moves, and to read the picture back in floors and shafts.
 import json
-import test_tabs { BrowserTab, css, open_tab, wait }
+import test_tabs { BrowserTab, css, open_blank_tab, open_tab, wait }
 import ./game { Move }
 import ./hotel { Hotel }
 import ./opponent { Skill }
@@ -16,6 +16,15 @@ pub fn open_saved(
 ) -> BrowserTab {
   tab = open_tab("/")
   reload_with(tab, SavedRace { setup: Setup { hotel, skill }, seed, moves })
+  tab
+}
+
+// Opens the page on a touch screen of 390 by 844.
+pub fn open_on_phone() -> BrowserTab {
+  tab = open_blank_tab()
+  tab.add_touch_screen()
+  tab.resize(390, 844)
+  tab.visit("/")
   tab
 }
 

@@ -49,25 +49,43 @@ pub live champion: Crew? = if @shows_result { @game.winner() } else { none }
 pub live choices: List<Move> = if stage.is_moving or @is_pages_turn { [] } else { @race.moves() }
 
 // The move that the pointer or the focus is on.
-pub var pointed: Move? = none
+var pointed: Move? = none
 var hinted: Move? = none
 
+// The move whose mark a finger has tapped once.
+var tapped: Move? = none
+
 // The move that's being previewed.
-pub live aimed: Move? = if @pointed is none { @hinted } else { @pointed }
+pub live aimed: Move? = [@pointed, @tapped, @hinted].filter_map(move => move).first()
+pub live shows_hint = @pointed is none and @tapped is none and @hinted is not none
 
 pub fn aim(move: Move?) { @pointed = @choices.first_where(choice => choice == move) }
 
+// A finger can't point at a mark, so its first tap previews the move, and its second makes it.
+pub fn tap(move: Move) {
+  if @tapped == move { return play(move) }
+  @pointed = none
+  @tapped = @choices.first_where(choice => choice == move)
+}
+
+pub fn forget_tap() { @tapped = none }
+
+fn drop_previews() {
+  @pointed = none
+  @tapped = none
+  @hinted = none
+}
+
 pub fn hint() {
   if @choices.is_empty() { return }
-  @pointed = none
+  drop_previews()
   @hinted = @race.hint()
 }
 
 fn new_race(setup: Setup) -> Race { Race(setup, Random.below(1_000_000)) }
 
 fn note_change(is_by_person: Bool = true) {
-  @pointed = none
-  @hinted = none
+  drop_previews()
   if is_by_person { @loss = none }
   @is_following = false
   @save.set(saving.SavedRace { ..saving.pack(@race), earlier_loss: @loss })
@@ -77,7 +95,7 @@ fn follow_another_tab() {
   saved = @save.found else return
   @race = saving.unpack(saved)
   @loss = saving.loss_from(saved, @race)
-  @hinted = none
+  drop_previews()
   @is_following = true
   settle()
 }
@@ -137,6 +155,7 @@ pub fn undo() {
 // Brings the picture back to the game as it stands.
 pub fn settle() {
   @pointed = none
+  @tapped = none
   stage.show([Keyframe { pose: pose.at_rest(@game), time: 400ms }])
 }
 
