@@ -1,6 +1,7 @@
 // What the tests of several files share.
 import ./game { Game, Move }
 import ./hotel { Hotel }
+import ./lesson { Lesson, lead_in, move_from }
 import ./opponent { Skill }
 import ./race { Race, Setup }
 
@@ -54,4 +55,27 @@ pub fn draw_or_lose() -> List<Move> {
     :drive(:rose, 1), :drive(:iris, 2), :drive(:rose, -1), :drive(:iris, -2), :drive(:rose, 1),
     :drive(:iris, 2), :drive(:rose, -1),
   ]
+}
+
+// A lesson's start as a race between two friends, with the moves that led to it.
+pub fn race_to(lesson: Lesson) -> Race {
+  var race = Race(Setup { hotel: lesson.hotel, skill: none }, 1)
+  for code in lead_in(lesson).split(' ') { expect race.play(move_from(race.game, code)) }
+  race
+}
+
+// A slow model of a forced win. It plays by all of a race's rules, so a draw would spoil the win.
+pub fn is_won_in_time(race: Race, moves_left: Int) -> Bool {
+  if race.is_over() { return race.game.winner() == :gold }
+
+  is_golds_turn = race.game.turn == :gold
+  if is_golds_turn and moves_left == 0 { return false }
+  for move in race.moves() {
+    var next = copy race
+    expect next.play(move)
+    is_won = is_won_in_time(next, moves_left - Int(is_golds_turn))
+    if is_won == is_golds_turn { return is_won }
+  }
+
+  not is_golds_turn
 }
