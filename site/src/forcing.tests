@@ -2,7 +2,7 @@ import ./lesson { Lesson, code_of, move_from }
 
 fn reply_to(lesson: Lesson, code: Str) -> Text {
   game = lesson.start().after(move_from(lesson.start(), code))
-  code_of(game, best_defense(game, lesson.length - 1) else panic("there's no reply"))
+  code_of(game, best_defense(game, lesson.length - 1))
 }
 
 test "Jade wins if it can, or else stops the win, or else puts it off" {

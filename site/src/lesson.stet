@@ -39,7 +39,11 @@ fn play_lead_in(lesson: Lesson) -> Game {
   game
 }
 
-pub fn Lesson.start(self) -> Game { starts[Int(self)] }
+pub fn Lesson.start(self) -> Game {
+  claim result.turn == :gold
+
+  starts[Int(self)]
+}
 
 pub fn move_from(game: Game, code: Str) -> Move {
   game.moves().first_where(move => code_of(game, move) == code) else panic("{code} isn't allowed")
