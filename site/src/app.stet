@@ -73,49 +73,56 @@ view Page() {
     if @keys.press(key, commands()) is some(action) { perform(action) }
   }
 
-  <main on.keydown={press(event)} on.pointerdown={marks.note_press(event)} on.click={session.forget_tap()}>
-    <header>
-      <h1>"Counterweights " <em>"in Glass"</em></h1>
-      <BellSwitch/>
-    </header>
-    <div class="stage">
-      <Board game={session.game} pose={stage.shown}/>
-    </div>
-    <div class="panel">
-      if session.shows_result {
-        <Result
-          race={session.race}
-          on.again={session.start(session.race.setup)}
-          on.change_game={perform(:new_game)}
+  <div
+    role="presentation"
+    on.keydown={press(event)}
+    on.pointerdown={marks.note_press(event)}
+    on.click={session.forget_tap()}
+  >
+    <main>
+      <header>
+        <h1>"Counterweights " <em>"in Glass"</em></h1>
+        <BellSwitch/>
+      </header>
+      <div class="stage">
+        <Board game={session.game} pose={stage.shown}/>
+      </div>
+      <div class="panel">
+        if session.shows_result {
+          <Result
+            race={session.race}
+            on.again={session.start(session.race.setup)}
+            on.change_game={perform(:new_game)}
+          />
+        }
+        if session.loss is some(loss) {
+          <p class="alert warning" role="alert">{words.notice(loss)}</p>
+        }
+        <Scores race={session.race}/>
+        <News/>
+        if not session.is_over { <Controls game={session.game}/> }
+        <Toolbar/>
+        if session.race.setup.skill is some(skill) and not session.is_over {
+          <Notebook race={session.race} skill={skill}/>
+        }
+        if not session.race.turns.is_empty() { <Logbook race={session.race}/> }
+      </div>
+      if @is_setting_up {
+        <NewGame
+          current={session.race.setup}
+          on.start={
+            session.start(value)
+            @is_setting_up = false
+          }
+          on.close={@is_setting_up = false}
         />
       }
-      if session.loss is some(loss) {
-        <p class="alert warning" role="alert">{words.notice(loss)}</p>
+      if @is_helping {
+        <Help commands={commands()} on.close={@is_helping = false}/>
       }
-      <Scores race={session.race}/>
-      <News/>
-      if not session.is_over { <Controls game={session.game}/> }
-      <Toolbar/>
-      if session.race.setup.skill is some(skill) and not session.is_over {
-        <Notebook race={session.race} skill={skill}/>
-      }
-      if not session.race.turns.is_empty() { <Logbook race={session.race}/> }
-    </div>
-    if @is_setting_up {
-      <NewGame
-        current={session.race.setup}
-        on.start={
-          session.start(value)
-          @is_setting_up = false
-        }
-        on.close={@is_setting_up = false}
-      />
-    }
-    if @is_helping {
-      <Help commands={commands()} on.close={@is_helping = false}/>
-    }
-    <dialog.ConfirmDialog/>
-  </main>
+      <dialog.ConfirmDialog/>
+    </main>
+  </div>
 }
 
 view Toolbar() {
