@@ -1,4 +1,5 @@
 // The nine lessons. Each is a position in which Gold can force a win by one idea.
+import json { Json }
 import ./game { Game, Move }
 import ./hotel { Hotel }
 import ./words
@@ -15,6 +16,8 @@ pub table Lesson     | title: Str           | hotel: Hotel | length: Int {
   make_them_move     | "Make them move"     | :meridian    | 3
   the_long_way       | "The long way"       | :meridian    | 4
 }
+
+pub Lesson is Json
 
 // The moves that lead to a lesson from its hotel's opening, with Gold first.
 pub table lead_in(lesson: Lesson) -> Str {

@@ -1,0 +1,29 @@
+// The ticks and stars that have been earned.
+import json { Json }
+import ./lesson { Lesson }
+
+pub type Award = tick | star
+
+pub Award is Json
+
+pub type Awards { best: Map<Lesson, Award> = Map() }
+
+pub Awards is Json
+
+pub fn Awards.new() -> Awards {
+  claim every lesson: Lesson { result.of(lesson) is none }
+
+  Awards {}
+}
+
+pub fn Awards.of(self, lesson: Lesson) -> Award? { @best.get(lesson) }
+
+pub fn Awards.is_empty(self) -> Bool { @best.is_empty() }
+
+pub fn Awards.add(edit self, lesson: Lesson, award: Award) {
+  // A tick never replaces a star, and no other lesson loses anything.
+  claim @of(lesson) == if (old self).of(lesson) == :star { Award.star } else { award }
+  claim every other: Lesson { other == lesson or @of(other) == (old self).of(other) }
+
+  if @of(lesson) != :star { @best[lesson] = award }
+}
