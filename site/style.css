@@ -66,7 +66,7 @@ main {
 
 .panel > .alert { margin: 0 }
 .toolbar { display: flex; flex-wrap: wrap; justify-content: space-between }
-.toolbar button { padding-inline: 0.45rem }
+.toolbar button { gap: 0.25rem; padding-inline: 0.25rem }
 
 /* A disabled button would swallow a tap that should drop a preview. */
 @media (any-pointer: coarse) { .toolbar button:disabled { pointer-events: none } }

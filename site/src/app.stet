@@ -5,9 +5,11 @@ import ./bell { BellSwitch }
 import ./board { Board }
 import ./controls { Controls }
 import ./dragging
-import ./finale { Result }
+import ./finale { LessonResult, Result }
 import ./help { Help }
 import ./journey
+import ./lesson { Lesson }
+import ./lessons { Brief, LessonList }
 import ./logbook { Logbook }
 import ./marks
 import ./new_game { NewGame }
@@ -19,6 +21,7 @@ import ./scores { Scores }
 import ./session
 import ./speaker { BrowserSpeaker, Speaker }
 import ./stage
+import ./study
 import ./words
 
 with Speaker = BrowserSpeaker {}
@@ -36,7 +39,7 @@ claim before session.replace_race(_) {
 // Only the picture rings the bell.
 claim never uses bell.ring except [stage.show]
 
-type Action = undo | hint | new_game | help | let_go
+type Action = undo | hint | new_game | lessons | help | let_go
 
 // This isn't a constant, because the prover can't follow how a constant's keys are checked.
 fn commands() -> List<Command<Action>> {
@@ -44,12 +47,14 @@ fn commands() -> List<Command<Action>> {
     Command { id: :undo, label: "Undo", keys: "u" },
     Command { id: :hint, label: "Hint", keys: "h" },
     Command { id: :new_game, label: "New game", keys: "n" },
+    Command { id: :lessons, label: "Lessons", keys: "l" },
     Command { id: :help, label: "Rules", keys: "?" },
     Command { id: :let_go, label: "Let go of a car", keys: "escape" },
   ]
 }
 
 var is_setting_up = false
+var is_listing_lessons = false
 var is_helping = false
 
 fn perform(action: Action) {
@@ -60,8 +65,32 @@ fn perform(action: Action) {
     :hint => session.hint()
     :help => @is_helping = true
     :let_go => {}
-    :new_game => @is_setting_up = true
+    :lessons => @is_listing_lessons = true
+    :new_game => {
+      leave_lesson()
+      @is_setting_up = true
+    }
   }
+}
+
+fn open_lesson(lesson: Lesson) {
+  @is_listing_lessons = false
+  session.open_lesson(lesson)
+  Window.focus("lesson-title")
+  scroll_to_top()
+}
+
+fn leave_lesson() {
+  if not session.is_in_lesson { return }
+  session.back_to_race()
+  scroll_to_top()
+}
+
+// The button that was pressed may be far below the hotel. It's the page that scrolls on an upright
+// phone, and the panel elsewhere.
+fn scroll_to_top() {
+  Window.scroll("panel", 0, 0)
+  Window.scroll("html", 0, 0)
 }
 
 view Page() {
@@ -87,26 +116,7 @@ view Page() {
       <div class="stage">
         <Board game={session.game} pose={stage.shown}/>
       </div>
-      <div class="panel">
-        if session.shows_result {
-          <Result
-            race={session.race}
-            on.again={session.start(session.race.setup)}
-            on.change_game={perform(:new_game)}
-          />
-        }
-        if session.loss is some(loss) {
-          <p class="alert warning" role="alert">{words.notice(loss)}</p>
-        }
-        <Scores race={session.race}/>
-        <News/>
-        if not session.is_over { <Controls game={session.game}/> }
-        <Toolbar/>
-        if session.race.setup.skill is some(skill) and not session.is_over {
-          <Notebook race={session.race} skill={skill}/>
-        }
-        if not session.race.turns.is_empty() { <Logbook race={session.race}/> }
-      </div>
+      <Panel/>
       if @is_setting_up {
         <NewGame
           current={session.race.setup}
@@ -117,6 +127,9 @@ view Page() {
           on.close={@is_setting_up = false}
         />
       }
+      if @is_listing_lessons {
+        <LessonList on.open={open_lesson(value)} on.close={@is_listing_lessons = false}/>
+      }
       if @is_helping {
         <Help commands={commands()} on.close={@is_helping = false}/>
       }
@@ -125,15 +138,54 @@ view Page() {
   </div>
 }
 
+view Panel() {
+  <div class="panel" id="panel">
+    if study.current is some(attempt) {
+      if session.shows_result {
+        <LessonResult attempt={attempt} on.open={open_lesson(value)} on.list={perform(:lessons)}/>
+      }
+      <Brief attempt={attempt} on.leave={leave_lesson()}/>
+    } else {
+      if session.shows_result {
+        <Result
+          race={session.race}
+          on.again={session.start(session.race.setup)}
+          on.change_game={perform(:new_game)}
+        />
+      }
+      if session.loss is some(loss) {
+        <p class="alert warning" role="alert">{words.notice(loss)}</p>
+      }
+    }
+    <Scores
+      game={session.game}
+      is_over={session.is_over}
+      rival={if session.is_in_lesson { "Tutor" } else { session.race.setup.skill?.title }}
+    />
+    <News/>
+    if not session.is_over { <Controls game={session.game}/> }
+    <Toolbar/>
+    if session.race.setup.skill is some(skill)
+        and not session.is_over
+        and not session.is_in_lesson {
+      <Notebook race={session.race} skill={skill}/>
+    }
+    if not session.turns.is_empty() { <Logbook turns={session.turns}/> }
+  </div>
+}
+
 view Toolbar() {
   <div class="toolbar">
-    <button class="ghost" disabled={not session.race.can_undo()} on.click={perform(:undo)}>
+    <button class="ghost" disabled={not session.can_undo} on.click={perform(:undo)}>
       <Icon name={icons.undo_2}/>"Undo"
     </button>
     <button class="ghost" disabled={session.choices.is_empty()} on.click={perform(:hint)}>
       <Icon name={icons.lightbulb}/>"Hint"
     </button>
     <button class="ghost" on.click={perform(:help)}><Icon name={icons.book_open}/>"Rules"</button>
+    <button class="ghost" on.click={perform(:lessons)}>
+      <Icon name={icons.graduation_cap}/>"Lessons"
+    </button>
     <button class="ghost" on.click={perform(:new_game)}>
       <Icon name={icons.building_2}/>"New game"
     </button>

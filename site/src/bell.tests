@@ -1,6 +1,6 @@
 import test_tabs { BrowserTab, css, open_tab, wait }
 import ./helpers { neck_and_neck }
-import ./page_helpers { car_floors, open_saved, start_game }
+import ./page_helpers { car_floors, open_lesson, open_saved, start_game }
 
 with test_tabs, Speaker = FakeSpeaker {}
 
@@ -41,7 +41,7 @@ test "the bell doesn't ring for a drive that's undone on the way, and rings once
   expect notes_struck() == golds_bell
 }
 
-type Interruption = nothing | undo | new_game | another_tab | bell_off
+type Interruption = nothing | undo | new_game | lesson | another_tab | bell_off
 
 test "whatever cuts a drive off, and whenever, the bell rings just if the car was seen at the roof" {
   (interruption, moment) = (each(Interruption.all), each(1, 4, 6))
@@ -61,6 +61,7 @@ test "whatever cuts a drive off, and whenever, the bell rings just if the car wa
           start_game(tab, [])
           tab.click("Give it up")
         }
+        :lesson => open_lesson(tab, 3)
         :another_tab => tab.store(:local, "race", before)
         :bell_off => {
           tab.click("Bell")
@@ -101,4 +102,13 @@ test "a car that brings a guest of each crew rings both their bells" {
   tab.click("Drive B to the roof")
   wait(3s)
   expect notes_struck() == golds_bell + [659.3, 523.3]
+}
+
+test "the bell rings in a lesson too, unless it's left first" {
+  (tab, is_left) = (open_tab("/"), each(false, true))
+  open_lesson(tab, 1)
+  tab.click("Drive B to the lobby")
+  if is_left { tab.click("Back to my game") }
+  wait(3s)
+  expect notes_struck() == if is_left { [] } else { golds_bell }
 }

@@ -1,7 +1,9 @@
-// The end of a game: its result, and the party on the roof if a crew has won.
+// The end of a game or a lesson: its result, and the party on the roof if a crew has won.
+import ./attempt { Attempt }
 import ./building { Crew }
 import ./game { guests_to_win }
 import ./layout { Point }
+import ./lesson { Lesson, why_it_worked }
 import ./race { Race }
 import ./words
 
@@ -49,4 +51,27 @@ view Victory(race: Race, winner: Crew) {
   if race.game.score(winner.rival()) >= guests_to_win {
     <p>"Both crews' guests arrived together, so the driver wins."</p>
   }
+}
+
+pub view LessonResult(attempt: Attempt, on.open: Lesson, on.list) {
+  live is_solved = attempt.verdict() == :solved
+
+  <section class="result {if @is_solved { "gold" } else { "jade" }}" aria-label="Result">
+    if @is_solved {
+      <h2>"Solved"</h2>
+      <p>{why_it_worked(attempt.lesson)}</p>
+      <div class="row">
+        if attempt.lesson.next() is some(next) {
+          <button class="primary" autofocus on.click={on.open(next)}>"Next lesson"</button>
+        } else {
+          <button class="primary" autofocus on.click={on.list()}>"All lessons"</button>
+        }
+      </div>
+    } else {
+      <h2>"That let the win slip."</h2>
+      <div class="row">
+        <button class="primary" autofocus on.click={on.open(attempt.lesson)}>"Try again"</button>
+      </div>
+    }
+  </section>
 }

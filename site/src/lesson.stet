@@ -19,6 +19,10 @@ pub table Lesson     | title: Str           | hotel: Hotel | length: Int {
 
 pub Lesson is Json
 
+pub fn Lesson.number(self) -> Int { Int(self) + 1 }
+
+pub fn Lesson.next(self) -> Lesson? { Lesson.all.get(Int(self) + 1) }
+
 // The moves that lead to a lesson from its hotel's opening, with Gold first.
 pub table lead_in(lesson: Lesson) -> Str {
   :down_is_up         => "C6 D6 B>E DR C4 D6 B>A F2 A>D FL"

@@ -1,13 +1,13 @@
 // Every move so far, with the latest at the top.
-import ./race { Race }
+import ./race { Turn }
 import ./words
 
-pub view Logbook(race: Race) {
+pub view Logbook(turns: [Turn]) {
   <details class="logbook">
-    <summary>"Moves so far ({race.turns.size})"</summary>
+    <summary>"Moves so far ({turns.size})"</summary>
     <ol reversed>
-      for index in reverse 0..race.turns.size {
-        turn = race.turns.get(index) else continue
+      for index in reverse 0..turns.size {
+        turn = turns.get(index) else continue
         <li class={turn.before.turn.name}>
           <b>{turn.before.turn.title}</b> ": {words.outcome(turn.before, turn.move)}"
         </li>

@@ -116,3 +116,15 @@ pub fn guest_places(tab: BrowserTab, crew: Str) -> List<Text> { places(tab, ".gu
 
 // A move's mark in the picture.
 pub fn mark(move: Str) -> Text { css("[data-move='{move}']") }
+
+pub fn open_lesson(tab: BrowserTab, number: Int) {
+  tab.press("l")
+  tab.click(css("#lesson-{number}"))
+}
+
+pub fn card(tab: BrowserTab) -> List<Text> { tab.texts(css(".result :is(h2, p, button)")) }
+
+// Makes each of these moves by its button, and waits for any reply.
+pub fn play_all(tab: BrowserTab, buttons: [Str]) {
+  for button in buttons { play_and_wait_for_reply(tab, button) }
+}

@@ -13,7 +13,7 @@ var plan = Plan.pending
 var is_open = true
 
 task make_plan {
-  run while @is_open
+  run while @is_open and not session.is_in_lesson
   restart on session.race
 
   @plan = :pending
@@ -90,7 +90,7 @@ fn describe(trip: Journey, leg: Leg) -> Text {
 pub view Route() {
   :found(trip) = @plan else return
 
-  if not @is_open { return }
+  if not @is_open or session.is_in_lesson { return }
   <g class="route" transform="translate(23 0)">
     for index, leg in trip.legs key index {
       (from, to) = match leg {

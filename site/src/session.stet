@@ -1,13 +1,15 @@
-// The race that's on the screen, and what people and the page do to it.
+// The race or the lesson that's on the screen, and what people and the page do to it.
 import storage
 import widgets/dialog
 import ./bell
 import ./building { Crew }
 import ./game { Move }
+import ./lesson { Lesson }
 import ./pose { Keyframe }
-import ./race { Race, Setup }
+import ./race { Race, Setup, Turn }
 import ./saving
 import ./stage
+import ./study
 
 // The page could answer at once, but then its move would run into yours.
 const pause_before_reply = 450ms
@@ -37,16 +39,26 @@ pub var loss: saving.Loss? = if @save.is_unreadable {
 // Whether the latest change to the race was made in another tab.
 var is_following = false
 
-pub live game = @race.game
-pub live is_over = @race.is_over()
-pub live is_pages_turn = not @is_over and not @race.is_person(@game.turn)
+// While a lesson is open, these are about the lesson, and the race is set aside.
+pub live is_in_lesson = study.current is not none
+pub live game = study.current?.game else @race.game
+pub live turns: List<Turn> = study.current?.turns else @race.turns
+pub live is_over = if @is_in_lesson { study.verdict is not none } else { @race.is_over() }
+pub live can_undo = if @is_in_lesson { not @turns.is_empty() } else { @race.can_undo() }
+
+pub live is_pages_turn = not @is_over
+  and if @is_in_lesson { @game.turn == :jade } else { not @race.is_person(@game.turn) }
 
 // The result isn't announced until the picture has come to rest.
 pub live shows_result = @is_over and not stage.is_moving
 pub live champion: Crew? = if @shows_result { @game.winner() } else { none }
 
 // The moves that are on offer to whoever is at the screen.
-pub live choices: List<Move> = if stage.is_moving or @is_pages_turn { [] } else { @race.moves() }
+pub live choices: List<Move> = if stage.is_moving or @is_pages_turn {
+  []
+} else {
+  study.current?.moves() else @race.moves()
+}
 
 // The move that the pointer or the focus is on.
 var pointed: Move? = none
@@ -79,13 +91,12 @@ fn drop_previews() {
 pub fn hint() {
   if @choices.is_empty() { return }
   drop_previews()
-  @hinted = @race.hint()
+  @hinted = if study.is_open() { study.take_hint() } else { @race.hint() }
 }
 
 fn new_race(setup: Setup) -> Race { Race(setup, Random.below(1_000_000)) }
 
 fn note_change(is_by_person: Bool = true) {
-  drop_previews()
   if is_by_person { @loss = none }
   @is_following = false
   @save.set(saving.SavedRace { ..saving.pack(@race), earlier_loss: @loss })
@@ -95,8 +106,9 @@ fn follow_another_tab() {
   saved = @save.found else return
   @race = saving.unpack(saved)
   @loss = saving.loss_from(saved, @race)
-  drop_previews()
   @is_following = true
+  if @is_in_lesson { return }
+  drop_previews()
   settle()
 }
 
@@ -129,6 +141,23 @@ fn may_replace(current: Race) -> Bool {
 fn replace_race(setup: Setup) {
   @race = new_race(setup)
   note_change()
+  show_afresh()
+}
+
+pub fn open_lesson(lesson: Lesson) {
+  study.open(lesson)
+  show_afresh()
+}
+
+pub fn back_to_race() {
+  study.close()
+  _ = catches_up()
+  show_afresh()
+}
+
+// This cuts off any move that's being shown, along with its bell.
+fn show_afresh() {
+  drop_previews()
   stage.jump_to(pose.at_rest(@game))
 }
 
@@ -138,17 +167,30 @@ pub fn play(move: Move) {
 
 fn make(move: Move) {
   before = copy @game
-  if catches_up() or not @race.play(move) { return }
-  note_change(is_by_person: @race.is_person(before.turn))
+  if study.is_open() {
+    if not study.play(move) { return }
+  } else {
+    if catches_up() or not @race.play(move) { return }
+    note_change(is_by_person: @race.is_person(before.turn))
+  }
+
+  drop_previews()
   keyframes = pose.keyframes(before, move)
   if keyframes.any(keyframe => not keyframe.arrivals.is_empty()) { bell.get_ready() }
   stage.show(keyframes)
 }
 
 pub fn undo() {
-  if catches_up() or not @race.can_undo() { return }
-  @race.undo()
-  note_change()
+  if study.is_open() {
+    if not @can_undo { return }
+    study.undo()
+  } else {
+    if catches_up() or not @can_undo { return }
+    @race.undo()
+    note_change()
+  }
+
+  drop_previews()
   settle()
 }
 
@@ -162,9 +204,17 @@ pub fn settle() {
 task show_first_position { stage.jump_to(pose.at_rest(@game)) }
 
 task reply {
-  run while @is_pages_turn and not stage.is_moving
+  run while @is_pages_turn and not stage.is_moving and not @is_in_lesson
   restart on @race
 
   await sleep(if @is_following { pause_for_another_tab } else { pause_before_reply })
   make(@race.reply() else return)
+}
+
+task reply_in_lesson {
+  run while @is_pages_turn and not stage.is_moving and @is_in_lesson
+  restart on study.current
+
+  await sleep(pause_before_reply)
+  make(study.current?.reply() else return)
 }

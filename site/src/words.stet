@@ -97,6 +97,15 @@ pub fn headline(race: Race) -> Text {
   if is_over { "The {skill.name} wins" } else { "The {skill.name} is thinking…" }
 }
 
+pub fn lesson_headline(game: Game, is_over: Bool) -> Text {
+  if game.winner() is some(winner) {
+    return if winner == :gold { "You win" } else { "Jade wins" }
+  }
+
+  if is_over { return "Jade holds out" }
+  if game.turn == :gold { "Your turn" } else { "Jade is thinking…" }
+}
+
 pub fn notice(loss: Loss) -> Text {
   match loss {
     :cut_short(moves_kept) => "The saved game couldn't be played past move {moves_kept}."
