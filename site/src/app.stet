@@ -36,6 +36,10 @@ claim before session.replace_race(_) {
   Race.is_at_stake returned false or dialog.confirm returned true
 }
 
+// The game is saved only by code that has found no lesson to be open, or has started a new game.
+claim before session.note_change(_) { study.is_open returned false or session.new_race called }
+claim never uses Storage.set except [session.note_change, bell.BellSwitch]
+
 // Only the picture rings the bell.
 claim never uses bell.ring except [stage.show]
 
