@@ -38,7 +38,7 @@ claim before session.replace_race(_) {
 
 // The game is saved only by code that has found no lesson to be open, or has started a new game.
 claim before session.note_change(_) { study.is_open returned false or session.new_race called }
-claim never uses Storage.set except [session.note_change, bell.BellSwitch]
+claim never uses Storage.set except [session.note_change, study.record, bell.BellSwitch]
 
 // Only the picture rings the bell.
 claim never uses bell.ring except [stage.show]
@@ -69,7 +69,10 @@ fn perform(action: Action) {
     :hint => session.hint()
     :help => @is_helping = true
     :let_go => {}
-    :lessons => @is_listing_lessons = true
+    :lessons => {
+      study.catch_up()
+      @is_listing_lessons = true
+    }
     :new_game => {
       leave_lesson()
       @is_setting_up = true
@@ -132,7 +135,11 @@ view Page() {
         />
       }
       if @is_listing_lessons {
-        <LessonList on.open={open_lesson(value)} on.close={@is_listing_lessons = false}/>
+        <LessonList
+          earned={study.earned}
+          on.open={open_lesson(value)}
+          on.close={@is_listing_lessons = false}
+        />
       }
       if @is_helping {
         <Help commands={commands()} on.close={@is_helping = false}/>

@@ -54,11 +54,13 @@ view Victory(race: Race, winner: Crew) {
 }
 
 pub view LessonResult(attempt: Attempt, on.open: Lesson, on.list) {
-  live is_solved = attempt.verdict() == :solved
-
-  <section class="result {if @is_solved { "gold" } else { "jade" }}" aria-label="Result">
-    if @is_solved {
+  <section
+    class="result {if attempt.award() is none { "jade" } else { "gold" }}"
+    aria-label="Result"
+  >
+    if attempt.award() is some(award) {
       <h2>"Solved"</h2>
+      <p>"{attempt.game.score(:gold)} to {attempt.game.score(:jade)}, with a {award.name}"</p>
       <p>{why_it_worked(attempt.lesson)}</p>
       <div class="row">
         if attempt.lesson.next() is some(next) {

@@ -1,7 +1,7 @@
 import test_tabs { BrowserTab, css, open_tab, wait }
 import ./game { Move }
 import ./helpers { draw_or_lose, neck_and_neck, trading_cars }
-import ./page_helpers { car_floors, guest_places, make_move, open_saved, saved_race }
+import ./page_helpers { car_floors, guest_places, make_move, open_lesson, open_saved, saved_race }
 
 with test_tabs
 
@@ -145,4 +145,17 @@ test "the result comes into view for someone who had scrolled down the log" {
   tab.scroll_by(css(".news"), 0.0, each(60.0, 450.0))
   wait(3s)
   expect_result_in_view(tab, width, height)
+}
+
+test "a solved lesson's card is clear of the hotel and in view too" {
+  set_time_limit(120s)
+  tab = open_tab("/")
+  tab.set_reduced_motion(true)
+  open_lesson(tab, 2)
+  tab.click("Drive B to floor 4")
+  wait(1s)
+  for (width, height) in [(320, 480), (360, 640), (390, 844), (667, 375), (1024, 600)] {
+    tab.resize(width, height)
+    expect_result_in_view(tab, width, height)
+  }
 }

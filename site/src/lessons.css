@@ -16,6 +16,9 @@ li button {
 li button:hover { border-color: var(--primary); background: #f7bd5214 }
 li button::before { content: counter(lesson); color: var(--gold); font: 1.2rem var(--font-heading) }
 li b { margin-inline-end: auto }
+.medal { display: flex; color: var(--jade); font-size: 1.15rem }
+.star { color: var(--gold) }
+.muted { margin: 0.25rem 0 0 }
 small { color: var(--muted-foreground); white-space: nowrap }
 footer { display: flex; justify-content: end }
 

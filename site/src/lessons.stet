@@ -2,16 +2,19 @@
 import icons { Icon }
 import widgets/dialog
 import ./attempt { Attempt }
+import ./awards { Award, Awards }
 import ./lesson { Lesson, idea }
 
-pub view LessonList(on.open: Lesson, on.close) {
+pub view LessonList(earned: Awards, on.open: Lesson, on.close) {
   <dialog.Dialog aria-label="Choose a lesson" on.close={on.close()}>
     <h2>"Choose a lesson"</h2>
+    <p class="muted">"A win earns a tick, or a star if it took no Hint or Undo."</p>
     <ol class="lessons">
       for lesson in Lesson.all {
         <li>
           <button class="plain" id="lesson-{lesson.number()}" on.click={on.open(lesson)}>
             <b>{lesson.title}</b>
+            if earned.of(lesson) is some(award) { <Medal award={award}/> }
             " "
             <small>"Win in {lesson.length}"</small>
           </button>
@@ -20,6 +23,16 @@ pub view LessonList(on.open: Lesson, on.close) {
     </ol>
     <footer><button on.click={on.close()}>"Close"</button></footer>
   </dialog.Dialog>
+}
+
+view Medal(award: Award) {
+  <span class="medal {award.name}" role="img" aria-label={award.name}>
+    if award == :star {
+      <Icon name={icons.star} fill="currentColor"/>
+    } else {
+      <Icon name={icons.check}/>
+    }
+  </span>
 }
 
 pub view Brief(attempt: Attempt, on.leave) {

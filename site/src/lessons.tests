@@ -115,8 +115,9 @@ test "Jade wins at once after a slip if it can, and doesn't reply to one that en
   }
 }
 
-test "Undo in the long way gives back just the last move" {
+test "Undo in the long way gives back just the last move, and the win then earns a tick" {
   tab = open_tab("/")
+  tab.click("Bell")
   open_lesson(tab, 9)
   play_all(tab, ["Transfer from A to B", "Drive B to floor 6"])
   expect card(tab) == slip
@@ -126,6 +127,9 @@ test "Undo in the long way gives back just the last move" {
   expect tab.is_visible("Moves left: 3")
   play_all(tab, ["Drive B to floor 5"])
   expect card(tab) == [] and tab.is_visible("Moves left: 2")
+  play_all(tab, ["Drive B to floor 6", "Drive B to the roof"])
+  expect card(tab)
+    == ["Solved", "3 to 1, with a tick", lesson.why_it_worked(:the_long_way), "All lessons"]
 }
 
 test "a lesson's marks take two taps, and its cars can be dragged" {

@@ -27,6 +27,7 @@ pub view News() {
     } else {
       <p>
         "Bring three guests to the roof. Click an arrow or drag a car to drive it. Every climb sends a rival car down."
+        if study.earned.is_empty() { " New here? Try a lesson." }
       </p>
     }
   </div>

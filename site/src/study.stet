@@ -1,7 +1,14 @@
-// The lesson that this tab has open. It knows nothing of the saved game, so it can't change that.
+// The lesson that this tab has open, and the awards that all tabs share. It knows nothing of the
+// saved game, so it can't change that.
+import storage
 import ./attempt { Attempt, Verdict }
+import ./awards { Award, Awards }
 import ./game { Move }
 import ./lesson { Lesson }
+
+live save = storage.slot("lessons", Awards())
+
+pub live earned: Awards = @save.value
 
 pub var current: Attempt? = none
 
@@ -15,9 +22,18 @@ pub fn close() { @current = none }
 
 // Returns false if the move isn't on offer.
 pub fn play(move: Move) -> Bool {
-  edit attempt = @current else return false
-  attempt.play(move)
+  var attempt = copy @current else return false
+  if not attempt.play(move) { return false }
+  if attempt.award() is some(award) { record(attempt.lesson, award) }
+  @current = attempt
+  true
 }
+
+// This adds to the newest save, and not to what this tab has seen, which may lack another's awards.
+fn record(lesson: Lesson, award: Award) { @save.change(it => it.add(lesson, award)) }
+
+// A tab that's asleep may not hear of another's awards.
+pub fn catch_up() { @save.read_again() }
 
 pub fn take_hint() -> Move? {
   edit attempt = @current else return none
