@@ -32,6 +32,7 @@ fn drives_of(cable: Cable) -> List<Int> {
 pub fn grab(car: Car, event: PointerEvent) {
   if event.button == 0 and @grip is none and can_drag(car) {
     @grip = Grip { car, pointer: event.id, start_y: event.client_y }
+    session.forget_tap()
   }
 }
 

@@ -1,5 +1,5 @@
 import test_tabs { BrowserTab, css, open_tab, wait }
-import ./page_helpers { car_floors, make_move, open_with_friend, places }
+import ./page_helpers { car_floors, make_move, mark, open_with_friend, places }
 
 with test_tabs
 
@@ -97,4 +97,12 @@ test "opening a dialog in the middle of a drag lets go of the car" {
   tab.click("Cancel")
   wait(2s)
   expect car_floors(tab) == start and tab.count(css(".mark")) == 9
+}
+
+test "taking hold of a car drops a tap's preview" {
+  tab = open_with_friend()
+  tab.tap(mark("Drive B to floor 4"))
+  expect places(tab, ".phantom") == ["B4", "D6"]
+  tab.finger_down(css("#car-0"), 10.0, 20.0)
+  expect places(tab, ".phantom") == []
 }
