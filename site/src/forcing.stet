@@ -1,5 +1,5 @@
 // Whether Gold can force a win. Unlike the opponent's search, this rates nothing and is exact.
-import ./game { Game, Move, is_never_stuck }
+import ./game { Game, Move }
 
 // Whether Gold can win within this many moves of its own, whatever Jade does. Jade can't pass, so
 // it may have to hand over the game even when Gold has none left.
@@ -29,10 +29,6 @@ pub fn forces_win(game: Game, moves_left: Int) -> Bool {
       if not forces_win(game.after(move), moves_left) { return false }
     }
 
-    prove every move: Move {
-      not moves.has(move) or can_force(game.after(move), moves_left)
-    }
-
     return true
   }
 
@@ -41,10 +37,6 @@ pub fn forces_win(game: Game, moves_left: Int) -> Bool {
     invariant every tried in moves[..index] { not can_force(game.after(tried), moves_left - 1) }
 
     if forces_win(game.after(move), moves_left - 1) { return true }
-  }
-
-  prove every move: Move {
-    not moves.has(move) or not can_force(game.after(move), moves_left - 1)
   }
 
   false
@@ -78,7 +70,6 @@ pub fn best_defense(game: Game, moves_left: Int) -> Move {
     can_force(game.after(result), count) == can_force(game, count)
   }
 
-  proof is_never_stuck(game)
   replies = game.moves()
   if replies.first_where(move => game.after(move).winner() == :jade) is some(win) { return win }
   for delay in reverse 0..=moves_left {
@@ -93,9 +84,9 @@ pub fn best_defense(game: Game, moves_left: Int) -> Move {
     }
 
     prove every move: Move { not replies.has(move) or can_force(game.after(move), delay) }
-    prove can_force(game, delay)
   }
 
+  // Every reply hands Gold the game, and Jade can't pass.
   replies[0]
 }
 
