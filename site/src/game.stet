@@ -121,7 +121,8 @@ pub fn Game.moves(self) -> List<Move> {
   every_move.filter(move => @allows(move))
 }
 
-const every_move: List<Move> = list_every_move()
+// A link names each move by its place in this list, so a new order would spoil old links.
+pub const every_move: List<Move> = list_every_move()
 
 fn list_every_move() -> List<Move> {
   var moves = Cable.all.flat_map(cable => every_drive.map(notches => Move.drive(cable, notches)))

@@ -1,4 +1,6 @@
 // What the tests of several files share.
+import random
+import ./building { Crew }
 import ./game { Game, Move }
 import ./hotel { Hotel }
 import ./lesson { Lesson, lead_in, move_from }
@@ -78,4 +80,30 @@ pub fn is_won_in_time(race: Race, moves_left: Int) -> Bool {
   }
 
   not is_golds_turn
+}
+
+// The race after these moves, which are written as in "B4 F>A A=B".
+pub fn race_of(setup: Setup, codes: Str, seed: Int = 1) -> Race {
+  var race = Race(setup, seed)
+  for code in codes.words() { expect race.play(move_from(race.game, code)) }
+  race
+}
+
+// Gold has won, by 3 guests to 1.
+pub fn won_by_gold() -> Race {
+  race_of(Setup { skill: none }, "C6 D6 B>E DR C4 D6 B>A F2 A>D FL BL")
+}
+
+// A race of this many moves that's still going, since nobody is ever lifted to the roof.
+pub fn long_race(move_count: Int, seed: Int = 1) -> Race {
+  var race = Race(Setup { skill: none }, seed), rng = random.new(1)
+  while race.turns.size < move_count {
+    moves = race.moves()
+    move = moves[rng.below(moves.size)]
+    if Crew.all.all(crew => race.game.after(move).score(crew) == 0) and not race.would_draw(move) {
+      expect race.play(move)
+    }
+  }
+
+  race
 }
