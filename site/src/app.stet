@@ -4,6 +4,7 @@ import widgets/shortcuts { Command }
 import ./bell { BellSwitch }
 import ./board { Board }
 import ./controls { Controls }
+import ./copier { BrowserCopier, Copier }
 import ./dragging
 import ./finale { LessonResult, Result }
 import ./help { Help }
@@ -19,12 +20,13 @@ import ./plan { Notebook }
 import ./race { Race }
 import ./scores { Scores }
 import ./session
+import ./sharing { CopyLink }
 import ./speaker { BrowserSpeaker, Speaker }
 import ./stage
 import ./study
 import ./words
 
-with Speaker = BrowserSpeaker {}
+with Speaker = BrowserSpeaker {}, Copier = BrowserCopier {}
 
 // No handler or task picks a strength of its own, apart from the hint's. That the hint is the
 // manager's move, and is shown and not played, is only tested.
@@ -176,6 +178,7 @@ view Panel() {
     <News/>
     if not session.is_over { <Controls game={session.game}/> }
     <Toolbar/>
+    if not session.is_in_lesson { <CopyLink/> }
     if session.race.setup.skill is some(skill)
         and not session.is_over
         and not session.is_in_lesson {

@@ -46,8 +46,19 @@ pub live turns: List<Turn> = study.current?.turns else @race.turns
 pub live is_over = if @is_in_lesson { study.verdict is not none } else { @race.is_over() }
 pub live can_undo = if @is_in_lesson { not @turns.is_empty() } else { @race.can_undo() }
 
-pub live is_pages_turn = not @is_over
-  and if @is_in_lesson { @game.turn == :jade } else { not @race.is_person(@game.turn) }
+fn is_person(crew: Crew) -> Bool {
+  if @is_in_lesson { crew == :gold } else { @race.is_person(crew) }
+}
+
+pub live is_pages_turn = not @is_over and not is_person(@game.turn)
+
+// All that people have chosen and played. A reply of the page's doesn't change it.
+pub live doings = (
+  study.current?.lesson,
+  @race.setup,
+  @race.seed,
+  @turns.filter(turn => is_person(turn.before.turn)).map(turn => turn.move),
+)
 
 // The result isn't announced until the picture has come to rest.
 pub live shows_result = @is_over and not stage.is_moving

@@ -1,0 +1,49 @@
+// Sending a race by a link.
+import browser
+import icons { Icon }
+import router
+import ./copier { Copier }
+import ./link
+import ./session
+
+type Copying = copied | refused(link: Text)
+
+var copying: Copying? = none
+
+// The page's path and query.
+live page_address: Text = router.url.cut('#').0
+
+// The page's reply doesn't put a link out of date, since whoever opens it gets the same one.
+action copy_link() {
+  restart if running
+
+  @copying = none
+  (address, doings) =
+    ("{window.origin}{@page_address}#{link.write(session.race)}", copy session.doings)
+  @copying = if await Copier.put(address) == :copied { :copied } else { :refused(address) }
+  await until session.doings != doings
+  @copying = none
+}
+
+pub view CopyLink() {
+  <div class="sharing">
+    <button class="ghost" on.click={copy_link()}><Icon name={icons.link}/>"Copy link"</button>
+    <span role="status">
+      if @copying == :copied { "Link copied." }
+      if @copying is some(:refused(_)) { "Copy it by hand:" }
+    </span>
+    if @copying is some(:refused(address)) {
+      <textarea
+        aria-label="Link to this game"
+        readonly
+        value={address}
+        on.mount={select(element)}
+      ></textarea>
+    }
+  </div>
+}
+
+fn select(field: HTMLTextAreaElement) {
+  field.focus()
+  field.select()
+}
