@@ -1,4 +1,5 @@
 import icons { Icon }
+import router
 import widgets/dialog
 import widgets/shortcuts { Command }
 import ./bell { BellSwitch }
@@ -11,6 +12,7 @@ import ./help { Help }
 import ./journey
 import ./lesson { Lesson }
 import ./lessons { Brief, LessonList }
+import ./link
 import ./logbook { Logbook }
 import ./marks
 import ./new_game { NewGame }
@@ -38,8 +40,8 @@ claim before session.replace_race(_) {
   Race.is_at_stake returned false or dialog.confirm returned true
 }
 
-// The game is saved only by code that has found no lesson to be open, or has started a new game.
-claim before session.note_change(_) { study.is_open returned false or session.new_race called }
+// The game is saved only by code that has found no lesson to be open, or has closed it.
+claim before session.note_change(_) { study.is_open returned false or study.close called }
 claim never uses Storage.set except [session.note_change, study.record, bell.BellSwitch]
 
 // Only the picture rings the bell.
@@ -93,6 +95,34 @@ fn leave_lesson() {
   if not session.is_in_lesson { return }
   session.back_to_race()
   scroll_to_top()
+}
+
+// A link stays in the address bar while its question is open, so that a reload asks again.
+task open_link {
+  run while router.fragment() != ""
+  restart on router.fragment()
+
+  // A pasted link arrives as Back does, and that declines any question. So let the event pass first.
+  await sleep(0s)
+  if link.read(router.fragment()) is some(linked) {
+    sharing.refuse_link.stop()
+    uncover_race()
+    await session.adopt(linked)
+  } else {
+    sharing.refuse_link()
+  }
+
+  sharing.drop_link()
+  scroll_to_top()
+}
+
+// "Give up this game?" mustn't be taken to be about a lesson.
+fn uncover_race() {
+  dragging.cancel()
+  leave_lesson()
+  @is_setting_up = false
+  @is_listing_lessons = false
+  @is_helping = false
 }
 
 // The button that was pressed may be far below the hotel. It's the page that scrolls on an upright
@@ -153,6 +183,9 @@ view Page() {
 
 view Panel() {
   <div class="panel" id="panel">
+    if sharing.is_link_refused {
+      <p class="alert warning" role="alert">"That link couldn't be opened."</p>
+    }
     if study.current is some(attempt) {
       if session.shows_result {
         <LessonResult attempt={attempt} on.open={open_lesson(value)} on.list={perform(:lessons)}/>

@@ -136,7 +136,13 @@ pub action start(setup: Setup) {
 
   // It's the saved race that would be lost, even if this tab has slept through its moves.
   _ = catches_up()
-  if await may_replace(@race) { replace_race(setup) }
+  if await may_replace(@race) { replace_race(new_race(setup)) }
+}
+
+// Makes a race that came by a link this browser's own, unless a person would rather keep theirs.
+pub fn adopt(linked: Race) {
+  _ = catches_up()
+  if linked != @race and await may_replace(@race) { replace_race(linked) }
 }
 
 fn may_replace(current: Race) -> Bool {
@@ -149,8 +155,9 @@ fn may_replace(current: Race) -> Bool {
   )
 }
 
-fn replace_race(setup: Setup) {
-  @race = new_race(setup)
+fn replace_race(next: Race) {
+  study.close()
+  @race = next
   note_change()
   show_afresh()
 }

@@ -1,4 +1,4 @@
-// Sending a race by a link.
+// Sending a race by a link, and what the page says about one.
 import browser
 import icons { Icon }
 import router
@@ -23,6 +23,18 @@ action copy_link() {
   @copying = if await Copier.put(address) == :copied { :copied } else { :refused(address) }
   await until session.doings != doings
   @copying = none
+}
+
+// Takes the link out of the address bar, and out of the tab's history.
+pub fn drop_link() { router.replace(Href.on_this_site(@page_address) else "/") }
+
+pub live is_link_refused = refuse_link.running
+
+pub action refuse_link() {
+  restart if running
+
+  doings = copy session.doings
+  await until session.doings != doings
 }
 
 pub view CopyLink() {
