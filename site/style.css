@@ -108,8 +108,12 @@ dialog h2 { color: #f3dcb2; font: 1.5rem var(--font-heading); letter-spacing: 0;
   /* A swipe on the hotel doesn't scroll, so it mustn't fill a short screen. */
   .stage { grid-area: auto; justify-self: center; width: min(100%, 77svh) }
 
-  /* The result goes under the hotel, which makes room for it if it has to. */
   @media (orientation: portrait) {
+    /* The result goes under the hotel, which makes room for it if it has to. */
     main:has(.result) .stage { max-width: calc(100svh - 17rem) }
+    main:has(.alert + .result) .stage { max-width: calc(100svh - 20.5rem) }
+
+    /* A lesson's brief would push a tap's preview off the screen, so the news goes above it. */
+    .panel:has(.brief):not(:has(.result)) > :is(.alert, .news) { order: -1 }
   }
 }

@@ -102,7 +102,8 @@ task open_link {
   run while router.fragment() != ""
   restart on router.fragment()
 
-  // A pasted link arrives as Back does, and that declines any question. So let the event pass first.
+  // A pasted link arrives as Back does, and that declines any question. So let the event pass
+  // first.
   await sleep(0s)
   if link.read(router.fragment()) is some(linked) {
     sharing.refuse_link.stop()

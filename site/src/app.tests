@@ -2,8 +2,9 @@ import test_tabs { css, open_tab, wait }
 import ./helpers { neck_and_neck }
 import ./page_helpers {
   cable_ends, car_floors, guest_places, hanging_length, open_saved, open_with_friend, start_game,
-  make_move,
+  make_move, open_on_phone, reload_with,
 }
+import ./saving { SavedRace }
 
 with test_tabs
 
@@ -213,5 +214,29 @@ test "at any size of window, the whole hotel shows and leaves room to scroll by"
       expect board.y >= 0.0 and board.y + board.height <= F64(height) + 0.5
       expect board.width * board.height <= 0.75 * F64(width * height)
     }
+  }
+}
+
+test "a row of four drive buttons is inside the panel on any upright phone" {
+  set_time_limit(120s)
+  tab = if each(false, true) { open_on_phone() } else { open_tab("/") }
+  if each(false, true) {
+    reload_with(tab, SavedRace {
+      setup: race.Setup { skill: none },
+      seed: 1,
+      moves: [:transfer(0, 5)],
+    })
+  }
+
+  for width in [320, 330, 344, 360, 367, 368, 375, 390] {
+    tab.resize(width, 568)
+    (panel, frame) = (tab.bounding_box(css(".panel")), tab.bounding_box(css(".controls")))
+    expect frame.x + frame.width <= panel.x + panel.width
+    expect tab.count(css(".drives.pearl button")) == 4
+    for button in tab.bounding_boxes(css(".drives button")) {
+      expect button.width >= 36.0 and button.x + button.width <= frame.x + frame.width
+    }
+
+    expect not tab.overflows_horizontally(css("html, .panel"))
   }
 }

@@ -29,8 +29,9 @@ button {
 
 button.aimed { background: var(--crew); color: var(--night) }
 
-@container (width <= 18rem) {
+/* The buttons narrow with the panel, so that a row of four fits beside its label. */
+@container (width < 22rem) {
   .controls { padding: 0.5rem }
   .drives b { width: 1rem }
-  button { min-width: 2.25rem; padding-inline: 0.2rem }
+  button { min-width: clamp(2.25rem, 25cqw - 2.45rem, 2.9rem); padding-inline: 0.2rem }
 }

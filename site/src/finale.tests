@@ -124,6 +124,11 @@ fn expect_result_in_view(tab: BrowserTab, width: Int, height: Int) {
 test "the tallest result is clear of the hotel and in view, on any desktop or upright phone" {
   set_time_limit(120s)
   tab = open_saved(neck_and_neck() + [:transfer(1, 4), :drive(:iris, -2)])
+  if each(false, true) {
+    tab.visit("/#hello")
+    expect tab.is_visible("That link couldn't be opened.")
+  }
+
   for (width, height) in [
     (320, 480), (320, 568), (360, 640), (375, 553), (390, 844), (768, 1024), (800, 800), (801, 800),
     (1024, 600), (1280, 800), (1920, 1080),

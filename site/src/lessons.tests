@@ -2,6 +2,7 @@ import test_tabs { BrowserTab, css, open_tab, wait }
 import ./page_helpers {
   car_floors, card, mark, open_lesson, open_on_phone, open_saved, places, play_all,
 }
+import ./words
 
 with test_tabs
 
@@ -164,4 +165,23 @@ test "opening a lesson, or leaving it, scrolls back up to the hotel and the brie
   wait(1s)
   expect tab.bounding_box(css("h1")).y >= 0.0
   expect tab.bounding_box(css(".scores")).y >= tab.bounding_box(css(".panel")).y
+}
+
+test "on an upright phone, each lesson's hotel and previews are in sight without scrolling" {
+  set_time_limit(240s)
+  tab = open_on_phone()
+  (width, height) = each((375, 667), (320, 568))
+  tab.resize(width, height)
+  for lesson in Lesson.all {
+    open_lesson(tab, lesson.number())
+    game = lesson.start()
+    longest = game.moves().max_by(move => words.outcome(game, move).size) else panic("no moves")
+    tab.tap(mark(words.command(game, longest)))
+    expect lesson != :down_is_up or news(tab).starts_with("If you do: B sinks to the lobby")
+    expect tab.bounding_box(css("h1")).y >= 0.0
+    for part in [".board", ".news .preview", ".brief header"] {
+      box = tab.bounding_box(css(part))
+      expect box.y >= 0.0 and box.y + box.height <= F64(height)
+    }
+  }
 }

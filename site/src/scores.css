@@ -30,7 +30,7 @@ small { display: block; color: var(--muted-foreground) }
 /* A lamp waits for its guest's car to get to the roof. */
 .lit { background: var(--crew); color: var(--night); transition: all 0.4s 0.7s }
 
-@container (width <= 18rem) {
+@container (width < 20rem) {
   .score { padding-inline: 0.45rem }
   .lamps { gap: 0.1rem }
   .lamp { width: 1.15rem; height: 1.15rem }

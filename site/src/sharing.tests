@@ -58,7 +58,7 @@ test "a link that the browser won't copy is shown" with Copier = RefusingCopier 
   wait(4s)
   expect without_origin(tab.value("Link to this game")) == address
   expect tab.is_focused("Link to this game") and not tab.is_visible("Link copied.")
-  expect not tab.overflows_horizontally(css(".sharing, textarea"))
+  expect not tab.overflows_horizontally(css(".panel, .sharing, textarea"))
   tab.click("Undo")
   expect not tab.is_visible("Link to this game")
 }
