@@ -13,26 +13,56 @@ const letters = "abcdefghijklmnopqrstuvwxyzABCDEFGHIJKLMNOPQRSTUVWXYZ"
 const rivals: List<Skill?> = [none, :bellhop, :concierge, :manager]
 
 pub fn write(race: Race) -> Text {
+  claim never panics
+  claim result.size <= race.turns.size + 33
+  claim every byte in result.bytes { byte is 'a'..='z' | 'A'..='Z' | '0'..='9' | '-' | '_' }
+
+  // Its one "_" is just before the checksum.
+  claim result.size >= 9
+    and every at, byte in result.bytes { (byte == '_') == (at == result.size - 9) }
+
   body = "{spell(race)}-{race.seed}"
   "{body}_{Int(crc.crc32(0, body)).hex(8)}"
 }
 
 fn spell(race: Race) -> Text {
+  claim result.size == race.turns.size + 3
+  claim every byte in result.bytes { byte is 'a'..='z' | 'A'..='Z' }
+  claim choice_at(result[0], Hotel.all) == race.setup.hotel
+  claim choice_at(result[1], Crew.all) == race.setup.first
+  claim choice_at(result[2], rivals) == some(race.setup.skill)
+  claim every index, turn in race.turns { choice_at(result[index + 3], every_move) == turn.move }
+
   var text = ""
   text.push(letter_for(race.setup.hotel, Hotel.all))
   text.push(letter_for(race.setup.first, Crew.all))
   text.push(letter_for(race.setup.skill, rivals))
-  for turn in race.turns { text.push(letter_for(turn.move, every_move)) }
+  for done, turn in race.turns {
+    invariant text.size == done + 3
+    invariant every byte in text.bytes { byte is 'a'..='z' | 'A'..='Z' }
+    invariant every index in 0..done {
+      choice_at(text[index + 3], every_move) == race.turns[index].move
+    }
+
+    text.push(letter_for(turn.move, every_move))
+  }
+
   text
 }
 
-fn letter_for<T: Equal>(choice: T, choices: [T]) -> Ascii {
+fn letter_for<T: Copy + Equal>(choice: T, choices: [T]) -> Ascii {
+  claim result is 'a'..='z' | 'A'..='Z'
+  claim choice_at(result, choices) == some(choice)
+
   letters[choices.find(choice) else panic("every choice is listed")]
 }
 
 // The moves are played through the rules, and the race counts only if it would be written as this
 // very text. That refuses a forbidden move, a lost end and a wrong checksum alike.
 pub fn read(text: Str) -> Race? {
+  claim never panics
+  claim if result is some(race) { write(race) == text }
+
   race = saving.unpack(try parse(text))
   if write(race) == text { race } else { none }
 }
@@ -53,4 +83,21 @@ fn parse(text: Str) -> SavedRace? {
 
 fn choice_at<T: Copy>(letter: u8, choices: [T]) -> T? {
   choices.get(try letters.bytes.find(letter))
+}
+
+// A link opens the very race that it was copied from: its setup, seed, position and past.
+pub proof fn link_gives_the_race_back(race: Race) {
+  claim read(write(race)) == race
+
+  prove write(race).cut('_').0 == "{spell(race)}-{race.seed}"
+  prove write(race).cut('_').0.cut('-') == (spell(race), some("{race.seed}"))
+  prove parse(write(race)) == saving.pack(race)
+
+  saving.reload_gives_the_race_back(race)
+}
+
+// A link that has lost its end never opens, as its own race or as any other.
+pub proof fn lost_end_is_refused(race: Race, text: Str) {
+  require text.size < write(race).size and write(race).starts_with(text)
+  claim read(text) is none
 }
