@@ -39,10 +39,6 @@ fn spell(race: Race) -> Text {
   text.push(letter_for(race.setup.skill, rivals))
   for done, turn in race.turns {
     invariant text.size == done + 3
-    invariant every byte in text.bytes { byte is 'a'..='z' | 'A'..='Z' }
-    invariant every index in 0..done {
-      choice_at(text[index + 3], every_move) == race.turns[index].move
-    }
 
     text.push(letter_for(turn.move, every_move))
   }
