@@ -170,6 +170,38 @@ test "a game goes on while it can't be saved, and is saved whole once it can" {
   expect saved_race(tab).moves == [:drive(:rose, 2), :drive(:iris, -1), :drive(:pearl, 1)]
 }
 
+test "moves that couldn't be saved stay, and are saved with the next that there's room for" {
+  tab = open_with_friend()
+  tab.set_storage_full(true)
+  for move in ["Drive A to floor 5", "Drive E to floor 2"] { make_move(tab, move) }
+  expect tab.is_visible("Moves so far (2)")
+  tab.set_storage_full(false)
+  make_move(tab, "Drive A to floor 4")
+  tab.reload()
+  expect tab.is_visible("Moves so far (3)") and tab.is_visible("Jade's turn")
+}
+
+test "a game that another tab has saved wins over a move that couldn't be saved" {
+  (tab, other) = (open_with_friend(), open_tab("/"))
+  tab.click("Bell")
+  tab.set_storage_full(true)
+  make_move(tab, "Drive A to floor 5")
+  expect tab.has_text(css("body"), "couldn't be saved")
+  tab.set_storage_full(false)
+  other.visit("/#cbaken-1_35600490")
+  wait(1s)
+  expect tab.texts(css(".hotel-name")) == ["The Orangery"] and tab.is_visible("Moves so far (3)")
+
+  make_move(tab, "Drive A to the roof")
+  for is_reloaded in [false, true] {
+    for each_tab in [tab, other] {
+      if is_reloaded { each_tab.reload() }
+      expect each_tab.is_visible("Moves so far (4)")
+      expect each_tab.count(css(".gold .lit")) == 1 and each_tab.count(css(".jade .lit")) == 0
+    }
+  }
+}
+
 test "a save that an earlier visit wrote is still read, with every kind of move" {
   tab = open_tab("/")
   setup = `"setup":{"hotel":"orangery","first":"gold","skill":"manager"},"seed":1`
