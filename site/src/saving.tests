@@ -2,6 +2,7 @@ import random
 import test_tabs { BrowserTab, becomes_true, css, open_tab, wait }
 import ./building { cars }
 import ./helpers { draw_or_lose, neck_and_neck, trading_cars }
+import ./link
 import ./opponent { Skill }
 import ./words
 import ./page_helpers {
@@ -80,6 +81,10 @@ test "a move in a tab that was left open doesn't erase what was played in anothe
 
 fn expect_race(tab: BrowserTab, race: Race) {
   expect saved_race(tab) == pack(race)
+  expect_shown(tab, race)
+}
+
+fn expect_shown(tab: BrowserTab, race: Race) {
   expect tab.attribute(css(".board"), "aria-label") == words.description(race.game)
   expect car_floors(tab) == cars.map(car => F64(race.game.floor(car)))
 }
@@ -117,11 +122,67 @@ test "any mix of moves, Undo, reloads and new games in three tabs makes one game
   }
 }
 
+test "as storage fills and empties, each tab shows the newest save and its own moves since" {
+  set_time_limit(240s)
+  tabs = [open_saved([], skill: none), open_tab("/"), open_tab("/")]
+  var rng = random.new(each(0..3)), saved = unpack(saved_race(tabs[0])), is_full = false
+  var shown = List.filled(tabs.size, saved)
+  tabs[0].click("Bell")
+  for _ in 0..40 {
+    if rng.below(3) == 0 { is_full = not is_full }
+    for tab in tabs {
+      tab.set_storage_full(is_full)
+      tab.set_frame_rate(4)
+    }
+
+    index = rng.below(tabs.size)
+    (tab, before, moves) = (tabs[index], copy shown[index], shown[index].moves())
+    match rng.below(8) {
+      0 => {
+        tab.reload()
+        shown[index] = saved
+      }
+      1 => {
+        shown[index] = Race(saved.setup, rng.below(1000))
+        tab.visit("/#" + link.write(shown[index]))
+        if before.is_at_stake() { tab.click("Give it up") }
+      }
+      choice if choice < 4 or moves.is_empty() => {
+        tab.press("u")
+        shown[index].undo()
+      }
+      else => {
+        move = moves[rng.below(moves.size)]
+        tab.click(words.command(before.game, move))
+        _ = shown[index].play(move)
+      }
+    }
+
+    if not is_full and shown[index] != before and shown[index] != saved {
+      saved = shown[index]
+      shown.fill(saved)
+    }
+
+    wait(3s)
+    expect saved_race(tab) == pack(saved)
+    for number, race in shown { expect_shown(tabs[number], race) }
+  }
+}
+
 test "a tab that has slept through a save shows it, and doesn't save over it" {
   set_time_limit(120s)
+  has_failed = each(false, true)
   for change in ["move", "undo", "reply"] {
     tab = open_saved([:drive(:rose, 2), :drive(:iris, -1)])
+    if has_failed {
+      tab.set_storage_full(true)
+      play_and_wait_for_reply(tab, "Drive B to floor 2")
+      tab.click("Undo")
+      wait(1s)
+    }
+
     if change == "reply" { tab.click("Drive A to floor 5") }
+    tab.set_storage_full(false)
 
     newer = SavedRace { ..saved_race(tab), moves: [:drive(:pearl, -2), :drive(:iris, -2)] }
     tab.store(:local, "race", json.encode(newer), is_heard: false)
