@@ -1,4 +1,5 @@
 // The race or the lesson that's on the screen, and what people and the page do to it.
+import json
 import storage
 import widgets/dialog
 import ./bell
@@ -17,11 +18,15 @@ const pause_before_reply = 450ms
 // The tab that moved gets to reply first. Another does only if that one has been hidden or closed.
 const pause_for_another_tab = 3s
 
-live save = storage.slot(
-  "race",
-  saving.SavedRace { setup: Setup {}, seed: 0, moves: [] },
-  on.outside_change: follow_another_tab(),
-)
+const save_key = "race"
+
+live save = storage.slot(save_key, saving.SavedRace { setup: Setup {}, seed: 0, moves: [] })
+
+// A slot whose save has failed no longer takes other tabs' saves, so those are read from storage.
+live watcher = storage.watch(save_key, on.outside_change: follow_another_tab())
+
+// The save as this tab last saw it. Any other text was saved by another tab.
+var known_text: Text? = Storage.get(:local, save_key)
 
 pub var race: Race = if @save.found is some(saved) {
   saving.unpack(saved)
@@ -111,10 +116,15 @@ fn note_change(is_by_person: Bool = true) {
   if is_by_person { @loss = none }
   @is_following = false
   @save.set(saving.SavedRace { ..saving.pack(@race), earlier_loss: @loss })
+  @known_text = Storage.get(:local, save_key)
 }
 
+// Takes up a race that another tab has saved, in place of any moves that this one couldn't save.
 fn follow_another_tab() {
-  saved = @save.found else return
+  text = Storage.get(:local, save_key)
+  if text == @known_text { return }
+  @known_text = text
+  saved = json.try_decode<saving.SavedRace>(text else return) else return
   @race = saving.unpack(saved)
   @loss = saving.loss_from(saved, @race)
   @is_following = true
@@ -127,7 +137,7 @@ fn follow_another_tab() {
 // there was one, since a move or an Undo that was meant for the old race would erase the new one.
 fn catches_up() -> Bool {
   shown = copy @race
-  @save.read_again()
+  follow_another_tab()
   @race != shown
 }
 
