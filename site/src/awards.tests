@@ -140,6 +140,25 @@ test "an award that couldn't be saved is listed, and is saved with the next" {
   expect listed(tab) == ["1 star", "5 star"]
 }
 
+test "a star that couldn't be saved is kept with the next, though another tab has saved its own" {
+  (tab, other) = (open_without_bell(), open_tab("/"))
+  tab.set_storage_full(true)
+  solve_first_lesson(tab)
+  if each(true, false) { tab.click("Dismiss") }
+  tab.set_storage_full(false)
+  open_lesson(other, 2)
+  play_all(other, ["Drive B to floor 4"])
+  open_lesson(tab, 3)
+  play_all(tab, ["Drive C to floor 4", "Drive C to the roof"])
+  for is_reloaded in [false, true] {
+    for each_tab in [tab, other] {
+      if is_reloaded { each_tab.reload() }
+      expect listed(each_tab) == ["1 star", "2 star", "3 star"]
+      expect not each_tab.has_text(css("body"), "couldn't be saved")
+    }
+  }
+}
+
 test "a game's opening news invites you to the lessons, until one is solved in any tab" {
   (tab, other) = (open_tab("/"), open_tab("/"))
   other.click("Bell")
