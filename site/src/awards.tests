@@ -1,3 +1,4 @@
+import random
 import test_tabs { BrowserTab, css, open_tab, wait }
 import ./page_helpers { card, open_lesson, open_saved, play_all, saved_race }
 
@@ -157,6 +158,41 @@ test "a star that couldn't be saved is kept with the next, though another tab ha
       expect not each_tab.has_text(css("body"), "couldn't be saved")
     }
   }
+}
+
+const winning_lines: List<(Int, List<Text>)> = [
+  (1, ["Drive B to the lobby"]),
+  (2, ["Drive B to floor 4"]),
+  (3, ["Drive C to floor 4", "Drive C to the roof"]),
+  (5, ["Reconnect A and B", "Drive A to the roof"]),
+]
+
+// What the list should show after these wins, which are written as it's read, such as "5 tick".
+fn best_of(wins: [Text]) -> List<Text> {
+  winning_lines.filter_map(((number, _)) => {
+    ["{number} star", "{number} tick"].first_where(win => wins.has(win))
+  })
+}
+
+test "as storage fills and empties, each tab lists every saved award, and its own unsaved ones" {
+  set_time_limit(240s)
+  tabs = [open_without_bell(), open_tab("/"), open_tab("/")]
+  var rng = random.new(each(0..4)), saved = List<Text>()
+  var unsaved = List.filled(tabs.size, List<Text>())
+  for _ in 0..8 {
+    (index, is_full, is_helped) = (rng.below(tabs.size), rng.below(2) == 0, rng.below(2) == 0)
+    (tab, (number, line)) = (tabs[index], winning_lines[rng.below(winning_lines.size)])
+    tab.set_storage_full(is_full)
+    tab.set_frame_rate(4)
+    open_lesson(tab, number)
+    if is_helped { tab.press("h") }
+    play_all(tab, line)
+    unsaved[index].push("{number} {if is_helped { "tick" } else { "star" }}")
+    if not is_full { saved.append(replace(edit unsaved[index], [])) }
+    for at, own in unsaved { expect listed(tabs[at]) == best_of(saved + own) }
+  }
+
+  expect listed(open_tab("/")) == best_of(saved)
 }
 
 test "a game's opening news invites you to the lessons, until one is solved in any tab" {
