@@ -27,3 +27,15 @@ pub fn Awards.add(edit self, lesson: Lesson, award: Award) {
 
   if @of(lesson) != :star { @best[lesson] = award }
 }
+
+// Each lesson's better award, of these and the others.
+pub fn Awards.joined(self, others: Awards) -> Awards {
+  claim every lesson: Lesson {
+    (result.of(lesson) is none) == (@of(lesson) is none and others.of(lesson) is none)
+      and (result.of(lesson) == :star) == (@of(lesson) == :star or others.of(lesson) == :star)
+  }
+
+  var both = self
+  for lesson, award in others.best { both.add(lesson, award) }
+  both
+}

@@ -6,9 +6,16 @@ import ./awards { Award, Awards }
 import ./game { Move }
 import ./lesson { Lesson }
 
-live save = storage.slot("lessons", Awards())
+const save_key = "lessons"
 
-pub live earned: Awards = @save.value
+// A slot whose save has failed no longer takes other tabs' saves, so one slot saves and another
+// reads.
+live writer = storage.slot(save_key, Awards())
+live reader = storage.slot(save_key, Awards())
+
+var unsaved = Awards()
+
+pub live earned: Awards = @reader.value.joined(@unsaved)
 
 pub var current: Attempt? = none
 
@@ -30,10 +37,15 @@ pub fn play(move: Move) -> Bool {
 }
 
 // This adds to the newest save, and not to what this tab has seen, which may lack another's awards.
-fn record(lesson: Lesson, award: Award) { @save.change(it => it.add(lesson, award)) }
+fn record(lesson: Lesson, award: Award) {
+  @unsaved.add(lesson, award)
+  catch_up()
+  @writer.set(@earned)
+  if not @writer.has_failed { @unsaved = Awards() }
+}
 
 // A tab that's asleep may not hear of another's awards.
-pub fn catch_up() { @save.read_again() }
+pub fn catch_up() { @reader.read_again() }
 
 pub fn take_hint() -> Move? {
   edit attempt = @current else return none
