@@ -1,11 +1,13 @@
 // What the tests of several files share.
+import crc
 import random
-import ./building { Crew }
-import ./game { Game, Move }
+import ./building { Crew, cars }
+import ./game { Game, Move, every_move }
 import ./hotel { Hotel }
 import ./lesson { Lesson, lead_in, move_from }
 import ./opponent { Skill }
 import ./race { Race, Setup }
+import ./rigging { Cable }
 
 // The game after these moves, with Gold going first.
 pub fn played(moves: [Move], hotel: Hotel = :meridian) -> Game {
@@ -94,16 +96,48 @@ pub fn won_by_gold() -> Race {
   race_of(Setup { skill: none }, "C6 D6 B>E DR C4 D6 B>A F2 A>D FL BL")
 }
 
-// A race of this many moves that's still going, since nobody is ever lifted to the roof.
+// A race of this many moves that's still going.
 pub fn long_race(move_count: Int, seed: Int = 1) -> Race {
-  var race = Race(Setup { skill: none }, seed), rng = random.new(1)
-  while race.turns.size < move_count {
-    moves = race.moves()
+  raced(long_walk(move_count), seed: seed)
+}
+
+// This many allowed moves in the Meridian, which lift nobody to the roof and don't draw. They're
+// found without a Race, which would take minutes over 100,000.
+pub fn long_walk(move_count: Int) -> List<Move> {
+  var game = Game(:meridian, :gold), walk = List<Move>(), rng = random.new(1)
+  var times_seen = Map<List<Int>, Int>()
+  times_seen[position_key(game)] = 1
+  while walk.size < move_count {
+    moves = game.moves()
     move = moves[rng.below(moves.size)]
-    if Crew.all.all(crew => race.game.after(move).score(crew) == 0) and not race.would_draw(move) {
-      expect race.play(move)
+    next = game.after(move)
+    edit times = times_seen.get_or_insert(position_key(next), 0)
+    if times < 2 and Crew.all.all(crew => next.score(crew) == 0) {
+      times += 1
+      game = next
+      walk.push(move)
     }
   }
 
-  race
+  walk
+}
+
+fn position_key(game: Game) -> List<Int> {
+  var key: List<Int> = [Int(game.turn)]
+  for car in cars { key.extend([game.floor(car), Int(game.rigging.cable_of(car))]) }
+  for crew in Crew.all {
+    for car in cars { key.push(game.cabins[car].count(crew)) }
+    for cable in Cable.all { key.push(Int(game.holds(crew, cable))) }
+  }
+
+  key
+}
+
+// The link that someone who knows the format could write, for two friends in the Meridian.
+pub fn forged(moves: [Move]) -> Text {
+  letters = "abcdefghijklmnopqrstuvwxyzABCDEFGHIJKLMNOPQRSTUVWXYZ"
+  var body = "aaa"
+  for move in moves { body.push(letters[every_move.find(move) else panic("every move is listed")]) }
+  body += "-1"
+  "{body}_{Int(crc.crc32(0, body)).hex(8)}"
 }

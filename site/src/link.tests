@@ -1,4 +1,4 @@
-import ./helpers { long_race, race_of, raced, trading_cars, won_by_gold }
+import ./helpers { forged, long_race, race_of, raced, trading_cars, won_by_gold }
 
 test "any race comes back from its link, and from no shorter piece of it" (
   setup: Setup,
@@ -36,14 +36,6 @@ test "a link with a character changed, dropped or added is refused" {
 }
 
 expect read(each("", "hello", "-", "_", "-_", "aa-1_", "é-1_00000000")) is none
-
-// What someone who knows the format could write, for two friends in the Meridian.
-fn forged(moves: [Move]) -> Text {
-  var body = "aaa"
-  for move in moves { body.push(letter_for(move, every_move)) }
-  body += "-1"
-  "{body}_{Int(crc.crc32(0, body)).hex(8)}"
-}
 
 test "a link with a true checksum opens just if its next move is allowed" {
   for race in [raced([]), raced([:drive(:rose, 2)]), raced(trading_cars(8)), won_by_gold()] {

@@ -1,12 +1,15 @@
 import json
 import test_tabs { BrowserTab, css, open_tab, wait }
-import ./helpers { neck_and_neck, race_of, raced, trading_cars, won_by_gold }
+import ./helpers {
+  forged, long_race, long_walk, neck_and_neck, race_of, raced, trading_cars, won_by_gold,
+}
 import ./page_helpers {
   cable_ends, car_floors, card, make_move, open_lesson, open_saved, open_with_friend, saved_race,
   start_game,
 }
 import ./race { Race, Setup }
 import ./saving { pack }
+import ./words
 
 with test_tabs
 
@@ -254,4 +257,34 @@ test "a link carries no awards, leaves those that are there, and keeps the addre
   expect tab.stored(:local, "lessons") is none and tab.address() == "/?from=mail"
   sender.visit(link_to(won_by_gold()))
   expect awards is not none and sender.stored(:local, "lessons") == awards
+}
+
+test "a game can be copied up to 2,000 moves, and a longer one is still saved" {
+  set_time_limit(240s)
+  race = long_race(2001)
+  tab = open_saved(pack(race).moves[..2000], skill: none)
+  tab.set_frame_rate(4)
+  address = copy_from(tab)
+  expect open_tab(address, browser: "fresh").is_visible("Moves so far (2000)")
+
+  make_move(tab, words.command(race.turns[2000].before, race.turns[2000].move))
+  tab.set_clipboard("milk")
+  tab.click("Copy link")
+  expect tab.texts(css(".sharing [role=status]")) == ["This game is too long for a link."]
+  expect tab.copied() == "milk" and not tab.is_visible("Link to this game")
+  tab.reload()
+  expect tab.is_visible("Moves so far (2001)")
+  tab.click("Copy link")
+  tab.click("Undo")
+  expect not tab.is_visible("This game is too long for a link.") and copy_from(tab) == address
+}
+
+test "a link of over 2,000 moves is refused like a damaged one" {
+  set_time_limit(240s)
+  tab = open_saved([:drive(:pearl, 1), :drive(:iris, -1)], skill: none)
+  tab.visit("/#" + forged(long_walk(each(2001, 100_000))))
+  expect notices(tab) == refusal and not is_asking(tab) and tab.address() == "/"
+  expect tab.is_visible("Moves so far (2)")
+  tab.reload()
+  expect tab.is_visible("Moves so far (2)") and notices(tab) == []
 }
