@@ -57,7 +57,11 @@ fn letter_for<T: Copy + Equal>(choice: T, choices: [T]) -> Ascii {
 // very text. That refuses a forbidden move, a lost end and a wrong checksum alike.
 pub fn read(text: Str) -> Race? {
   claim never panics
-  claim if result is some(race) { write(race) == text }
+  claim if result is some(race) { race.turns.size <= 2000 and write(race) == text }
+
+  // However long the text, the work that's done on it is bounded.
+  claim before parse(parsed) { parsed.size <= 2033 }
+  claim before saving.unpack(saved) { saved.moves.size <= 2000 }
 
   race = saving.unpack(try parse(text))
   if write(race) == text { race } else { none }
