@@ -12,7 +12,14 @@ const letters = "abcdefghijklmnopqrstuvwxyzABCDEFGHIJKLMNOPQRSTUVWXYZ"
 
 const rivals: List<Skill?> = [none, :bellhop, :concierge, :manager]
 
+// Replaying a race takes time that grows with the square of its length, and anyone can send a link.
+pub const max_moves = 2000
+
+// The setup, the seed and the checksum take at most this many characters.
+const max_extras = 33
+
 pub fn write(race: Race) -> Text {
+  proved require race.turns.size <= max_moves
   claim never panics
   claim result.size <= race.turns.size + 33
   claim every byte in result.bytes { byte is 'a'..='z' | 'A'..='Z' | '0'..='9' | '-' | '_' }
@@ -63,7 +70,10 @@ pub fn read(text: Str) -> Race? {
   claim before parse(parsed) { parsed.size <= 2033 }
   claim before saving.unpack(saved) { saved.moves.size <= 2000 }
 
-  race = saving.unpack(try parse(text))
+  if text.size > max_moves + max_extras { return none }
+  saved = try parse(text)
+  if saved.moves.size > max_moves { return none }
+  race = saving.unpack(saved)
   if write(race) == text { race } else { none }
 }
 
@@ -87,6 +97,7 @@ fn choice_at<T: Copy>(letter: u8, choices: [T]) -> T? {
 
 // A link opens the very race that it was copied from: its setup, seed, position and past.
 pub proof fn link_gives_the_race_back(race: Race) {
+  require race.turns.size <= 2000
   claim read(write(race)) == race
 
   prove write(race).cut('_').0 == "{spell(race)}-{race.seed}"
@@ -98,6 +109,7 @@ pub proof fn link_gives_the_race_back(race: Race) {
 
 // A link that has lost its end never opens, as its own race or as any other.
 pub proof fn lost_end_is_refused(race: Race, text: Str) {
+  require race.turns.size <= 2000
   require text.size < write(race).size and write(race).starts_with(text)
   claim read(text) is none
 }

@@ -1,4 +1,4 @@
-import ./helpers { forged, long_race, race_of, raced, trading_cars, won_by_gold }
+import ./helpers { forged, long_race, long_walk, race_of, raced, trading_cars, won_by_gold }
 
 test "any race comes back from its link, and from no shorter piece of it" (
   setup: Setup,
@@ -21,6 +21,11 @@ test "any race comes back from its link, and from no shorter piece of it" (
 test "100 moves take at most 300 characters, with any seed" {
   race = long_race(100, seed: each(0, 999_999, Int.min_value(), Int.max_value()))
   expect write(race).size <= 133 and read(write(race)) == race
+}
+
+test "2,000 moves come back from their link with any seed, and one more is refused" {
+  race = long_race(2000, seed: each(0, Int.min_value()))
+  expect read(write(race)) == race and read(forged(long_walk(2001))) is none
 }
 
 test "a link with a character changed, dropped or added is refused" {

@@ -4,9 +4,10 @@ import icons { Icon }
 import router
 import ./copier { Copier }
 import ./link
+import ./race { Race }
 import ./session
 
-type Copying = copied | refused(link: Text)
+type Copying = copied | refused(link: Text) | too_long
 
 var copying: Copying? = none
 
@@ -18,11 +19,16 @@ action copy_link() {
   restart if running
 
   @copying = none
-  (address, doings) =
-    ("{window.origin}{@page_address}#{link.write(session.race)}", copy session.doings)
-  @copying = if await Copier.put(address) == :copied { :copied } else { :refused(address) }
+  doings = copy session.doings
+  @copying = await put_link(copy session.race)
   await until session.doings != doings
   @copying = none
+}
+
+fn put_link(race: Race) -> Copying {
+  if race.turns.size > link.max_moves { return :too_long }
+  address = "{window.origin}{@page_address}#{link.write(race)}"
+  if await Copier.put(address) == :copied { :copied } else { :refused(address) }
 }
 
 // Takes the link out of the address bar, and out of the tab's history.
@@ -42,6 +48,7 @@ pub view CopyLink() {
     <button class="ghost" on.click={copy_link()}><Icon name={icons.link}/>"Copy link"</button>
     <span role="status">
       if @copying == :copied { "Link copied." }
+      if @copying == :too_long { "This game is too long for a link." }
       if @copying is some(:refused(_)) { "Copy it by hand:" }
     </span>
     if @copying is some(:refused(address)) {

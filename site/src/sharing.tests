@@ -7,7 +7,7 @@ import ./page_helpers {
   cable_ends, car_floors, card, make_move, open_lesson, open_saved, open_with_friend, saved_race,
   start_game,
 }
-import ./race { Race, Setup }
+import ./race { Setup }
 import ./saving { pack }
 import ./words
 
