@@ -17,7 +17,17 @@ import threading
 import time
 
 
-class QuietHandler(http.server.SimpleHTTPRequestHandler):
+# A request for /hold isn't answered until the script has come to this barrier twice.
+HOLD = threading.Barrier(2, timeout=60)
+
+
+class Handler(http.server.SimpleHTTPRequestHandler):
+    def do_GET(self):
+        if self.path == "/hold":
+            HOLD.wait()
+            HOLD.wait()
+        super().do_GET()
+
     def log_message(self, *_):
         pass
 
@@ -30,7 +40,7 @@ def open_browser():
             reason.write("Chromium wasn't found.")
         sys.exit(0)
 
-    handler = functools.partial(QuietHandler, directory=os.environ["SITE"])
+    handler = functools.partial(Handler, directory=os.environ["SITE"])
     server = http.server.ThreadingHTTPServer(("127.0.0.1", 0), handler)
     threading.Thread(target=server.serve_forever, daemon=True).start()
     with tempfile.TemporaryDirectory(ignore_cleanup_errors=True) as profile:
@@ -102,6 +112,16 @@ class Window:
         while not self.run(f"Boolean({condition})"):
             assert time.monotonic() < deadline, f"never true: {condition}"
             time.sleep(0.02)
+
+    @contextlib.contextmanager
+    def busy(self, before="", after=""):
+        """Keeps the window in one task, as a long search would, between these two pieces of code."""
+        hold = "const hold = new XMLHttpRequest(); hold.open('GET', '/hold', false); hold.send()"
+        self.send("Runtime.evaluate", expression=f"setTimeout(() => {{ {before}; {hold}; {after} }})")
+        HOLD.wait()
+        yield
+        time.sleep(0.2)
+        HOLD.wait()
 
     def center(self, element):
         self.wait_until(element)

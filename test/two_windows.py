@@ -50,7 +50,60 @@ def press_during_reply(browser, label, slowdown):
         return True
 
 
+def press(label):
+    return f"{button(label)}.click()"
+
+
+# Each way of saving a game: where the window starts, what it presses first, and its last step.
+CHANGES = {
+    "a move": (MANAGER, [], press("Drive A to floor 4")),
+    "Undo": (MANAGER, [], press("Undo")),
+    "a new game": ("", ["New game"], press("Start")),
+    "a game that's given up": (MANAGER, ["New game", "Start"], press("Give it up")),
+    "a link": ("", [], f"location.hash = '{MANAGER}'"),
+}
+
+
+def change_game_while_busy(browser, change, moment):
+    fragment, labels, last_step = CHANGES[change]
+    with browser.windows(fragment, "") as (first, second):
+        for label in labels:
+            first.click(label)
+        time.sleep(0.2)
+        with first.busy(**{moment: last_step}):
+            # The game isn't the first thing that the busy window has to hear of.
+            second.click("Bell")
+            second.run(f"location.hash = '{ORANGERY}'")
+            second.wait_until(f"location.hash == '' || {button('Give it up')}")
+            second.run(f"{button('Give it up')}?.click()")
+            second.wait_until("localStorage.race?.includes('orangery')")
+        expect_game((first, second), "The Orangery", 3)
+
+
+def win_lesson_while_busy(browser, moment):
+    with browser.windows("", "") as (first, second):
+        for number, window in enumerate((first, second), 1):
+            window.click("Lessons")
+            window.click_at(window.center(f"document.querySelector('#lesson-{number}')"))
+            window.wait_until("document.querySelector('.brief')")
+        with first.busy(**{moment: press("Drive B to the lobby")}):
+            second.click("Bell")
+            second.click("Drive B to floor 4")
+            second.wait_until("localStorage.lessons?.includes('dead_heat')")
+        first.wait_until("localStorage.lessons?.includes('down_is_up')")
+        time.sleep(0.5)
+        for window in (first, second):
+            saved = window.run("JSON.parse(localStorage.lessons).best")
+            assert sorted(saved) == [["dead_heat", "star"], ["down_is_up", "star"]], saved
+
+
 with open_browser() as browser:
+    for moment in ("before", "after"):
+        for change in CHANGES:
+            print(f"{change}, just {moment} a long think", flush=True)
+            change_game_while_busy(browser, change, moment)
+        print(f"a star, just {moment} a long think", flush=True)
+        win_lesson_while_busy(browser, moment)
     for label in ("Give it up", "Undo"):
         for slowdown in (1, 6):
             print(f"{label} during the manager's reply, slowed {slowdown} times", flush=True)
