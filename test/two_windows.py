@@ -97,7 +97,17 @@ def win_lesson_while_busy(browser, moment):
             assert sorted(saved) == [["dead_heat", "star"], ["down_is_up", "star"]], saved
 
 
+def press_several_after_a_think(browser):
+    with browser.windows(ORANGERY) as (window,):
+        presses = [press("Drive A to the roof")] * 2 + [press("Undo")] * 2
+        with window.busy(after="; ".join(presses)):
+            pass
+        expect_game((window,), "The Orangery", 2)
+
+
 with open_browser() as browser:
+    print("presses that have waited keep their order, and a move is made once", flush=True)
+    press_several_after_a_think(browser)
     for moment in ("before", "after"):
         for change in CHANGES:
             print(f"{change}, just {moment} a long think", flush=True)

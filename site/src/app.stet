@@ -18,6 +18,7 @@ import ./marks
 import ./new_game { NewGame }
 import ./news { News }
 import ./opponent
+import ./other_tabs
 import ./plan { Notebook }
 import ./race { Race }
 import ./scores { Scores }
@@ -42,7 +43,11 @@ claim before session.replace_race(_) {
 
 // The game is saved only by code that has found no lesson to be open, or has closed it.
 claim before session.note_change(_) { study.is_open returned false or study.close called }
-claim never uses Storage.set except [session.note_change, study.record, bell.BellSwitch]
+claim never uses Storage.set except [session.note_change, study.save, bell.BellSwitch]
+
+// The game and the awards are saved only by code that has waited to hear the other tabs.
+claim before session.note_change(_) { other_tabs.hear returned _ }
+claim before study.save() { other_tabs.hear returned _ }
 
 // Only the picture rings the bell.
 claim never uses bell.ring except [stage.show]

@@ -124,7 +124,10 @@ pub fn long_walk(move_count: Int) -> List<Move> {
 
 fn position_key(game: Game) -> List<Int> {
   var key: List<Int> = [Int(game.turn)]
-  for car in cars { key.extend([game.floor(car), Int(game.rigging.cable_of(car))]) }
+  for car in cars {
+    key.extend([game.floor(car), Int(game.rigging.cable_of(car))])
+  }
+
   for crew in Crew.all {
     for car in cars { key.push(game.cabins[car].count(crew)) }
     for cable in Cable.all { key.push(Int(game.holds(crew, cable))) }
@@ -137,7 +140,10 @@ fn position_key(game: Game) -> List<Int> {
 pub fn forged(moves: [Move]) -> Text {
   letters = "abcdefghijklmnopqrstuvwxyzABCDEFGHIJKLMNOPQRSTUVWXYZ"
   var body = "aaa"
-  for move in moves { body.push(letters[every_move.find(move) else panic("every move is listed")]) }
+  for move in moves {
+    body.push(letters[every_move.find(move) else panic("every move is listed")])
+  }
+
   body += "-1"
   "{body}_{Int(crc.crc32(0, body)).hex(8)}"
 }

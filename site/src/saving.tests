@@ -194,6 +194,23 @@ test "a tab that has slept through a save shows it, and doesn't save over it" {
   }
 }
 
+test "\"Give it up\" asks again if the tab has slept through a person's change, but not a reply" {
+  tab = open_saved([:drive(:rose, 2)])
+  start_game(tab, [])
+  is_reply = each(true, false)
+  moves: List<Move> = [:drive(:rose, if is_reply { 2 } else { 1 }), :drive(:iris, -1)]
+  newer = SavedRace { ..saved_race(tab), moves }
+  tab.store(:local, "race", json.encode(newer), is_heard: false)
+  tab.click("Give it up")
+  if not is_reply {
+    wait(1s)
+    expect_race(tab, unpack(newer))
+    tab.click("Give it up")
+  }
+
+  expect saved_race(tab).moves.is_empty() and tab.count(css("dialog")) == 0
+}
+
 test "the page still replies if the save that it slept through leaves it to move" {
   tab = open_saved([])
   tab.set_reduced_motion(true)

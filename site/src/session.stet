@@ -6,6 +6,7 @@ import ./bell
 import ./building { Crew }
 import ./game { Move }
 import ./lesson { Lesson }
+import ./other_tabs
 import ./pose { Keyframe }
 import ./race { Race, Setup, Turn }
 import ./saving
@@ -133,36 +134,45 @@ fn follow_another_tab() {
   settle()
 }
 
-// A tab that's asleep may not hear of a save. This takes up any such save, and returns true if
-// there was one, since a move or an Undo that was meant for the old race would erase the new one.
-fn catches_up() -> Bool {
-  shown = copy @race
+// A tab that's asleep or busy may not hear of a save. This takes up any such save, and a move or an
+// Undo that was meant for the old race then has to be dropped, or it would erase the new one.
+fn catch_up() {
+  await other_tabs.hear()
   follow_another_tab()
-  @race != shown
 }
 
 pub action start(setup: Setup) {
   skip if running
 
   // It's the saved race that would be lost, even if this tab has slept through its moves.
-  _ = catches_up()
-  if await may_replace(@race) { replace_race(new_race(setup)) }
+  await catch_up()
+  if await may_replace_race() { replace_race(new_race(setup)) }
 }
 
 // Makes a race that came by a link this browser's own, unless a person would rather keep theirs.
 pub fn adopt(linked: Race) {
-  _ = catches_up()
-  if linked != @race and await may_replace(@race) { replace_race(linked) }
+  await catch_up()
+  if linked != @race and await may_replace_race() { replace_race(linked) }
 }
 
-fn may_replace(current: Race) -> Bool {
-  if not current.is_at_stake() { return true }
-  await dialog.confirm(
-    "Give up this game?",
-    accept: "Give it up",
-    decline: "Keep playing",
-    is_destructive: true,
-  )
+// A yes is about the race that was on the screen. If a person has changed that in another tab,
+// it asks again.
+fn may_replace_race() -> Bool {
+  while @race.is_at_stake() {
+    is_given_up = await dialog.confirm(
+      "Give up this game?",
+      accept: "Give it up",
+      decline: "Keep playing",
+      is_destructive: true,
+    )
+
+    if not is_given_up { return false }
+    given_up = copy @doings
+    await catch_up()
+    if @doings == given_up { break }
+  }
+
+  true
 }
 
 fn replace_race(next: Race) {
@@ -179,7 +189,7 @@ pub fn open_lesson(lesson: Lesson) {
 
 pub fn back_to_race() {
   study.close()
-  _ = catches_up()
+  follow_another_tab()
   show_afresh()
 }
 
@@ -189,31 +199,41 @@ fn show_afresh() {
   stage.jump_to(pose.at_rest(@game))
 }
 
-pub fn play(move: Move) {
-  if @choices.has(move) { make(move) }
+pub action play(move: Move) {
+  overlap if running
+
+  if @choices.has(move) { await make(move) }
 }
 
 fn make(move: Move) {
   before = copy @game
+  keyframes = pose.keyframes(before, move)
+  if keyframes.any(keyframe => not keyframe.arrivals.is_empty()) { bell.get_ready() }
   if study.is_open() {
     if not study.play(move) { return }
   } else {
-    if catches_up() or not @race.play(move) { return }
+    shown = copy @race
+    await catch_up()
+    if study.is_open() or @race != shown or not @race.play(move) { return }
     note_change(is_by_person: @race.is_person(before.turn))
   }
 
   drop_previews()
-  keyframes = pose.keyframes(before, move)
-  if keyframes.any(keyframe => not keyframe.arrivals.is_empty()) { bell.get_ready() }
   stage.show(keyframes)
 }
 
-pub fn undo() {
+pub action undo() {
+  overlap if running
+
   if study.is_open() {
     if not @can_undo { return }
     study.undo()
   } else {
-    if catches_up() or not @can_undo { return }
+    shown = copy @race
+    await catch_up()
+
+    // This tab's own change doesn't cancel it, so two quick presses both count.
+    if study.is_open() or (@is_following and @race != shown) or not @can_undo { return }
     @race.undo()
     note_change()
   }
@@ -236,7 +256,7 @@ task reply {
   restart on @race
 
   await sleep(if @is_following { pause_for_another_tab } else { pause_before_reply })
-  make(@race.reply() else return)
+  await make(@race.reply() else return)
 }
 
 task reply_in_lesson {
@@ -244,5 +264,5 @@ task reply_in_lesson {
   restart on study.current
 
   await sleep(pause_before_reply)
-  make(study.current?.reply() else return)
+  await make(study.current?.reply() else return)
 }

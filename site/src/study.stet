@@ -5,6 +5,7 @@ import ./attempt { Attempt, Verdict }
 import ./awards { Award, Awards }
 import ./game { Move }
 import ./lesson { Lesson }
+import ./other_tabs
 
 const save_key = "lessons"
 
@@ -36,9 +37,16 @@ pub fn play(move: Move) -> Bool {
   true
 }
 
-// This adds to the newest save, and not to what this tab has seen, which may lack another's awards.
-fn record(lesson: Lesson, award: Award) {
+action record(lesson: Lesson, award: Award) {
+  overlap if running
+
   @unsaved.add(lesson, award)
+  await other_tabs.hear()
+  save()
+}
+
+// This adds to the newest save, and not to what this tab has seen, which may lack another's awards.
+fn save() {
   catch_up()
   @writer.set(@earned)
   if not @writer.has_failed { @unsaved = Awards() }
