@@ -1,6 +1,7 @@
 #!/usr/bin/env python3
 """A drag ends once the mouse moves with no button down, though its release was never reported."""
 import contextlib
+import itertools
 import sys
 import time
 
@@ -49,12 +50,24 @@ def expect_no_drag(window, opening):
 
 with open_browser() as browser, game_with_friend(browser) as window:
     opening = window.run(PICTURE)
-    car, floor_above = above(window, 0, 0), above(window, 0, 1)
-    window.mouse("Pressed", car, buttons=1)
-    window.mouse("Moved", floor_above)
-    expect_no_drag(window, opening)
+    beside_the_hotel = window.center("document.querySelector('.news')")
+    margin = {"x": 1, "y": 1}
+    for car, floors in ((0, 1), (1, 4), (2, -2), (5, -1)):
+        start, stop = above(window, car, 0), above(window, car, floors)
+        for is_pulled, bare_point in itertools.product((False, True), (stop, beside_the_hotel, margin)):
+            print(f"car {car}, pulled: {is_pulled}, then to {bare_point}", flush=True)
+            window.mouse("Pressed", start, buttons=1)
+            if is_pulled:
+                window.mouse("Moved", stop, buttons=1)
+                window.wait_until("document.querySelector('.phantom')")
+            window.wait_until("!document.querySelector('.mark')")
+            window.mouse("Moved", bare_point)
+            expect_no_drag(window, opening)
 
-    window.mouse("Pressed", car, buttons=1)
-    window.mouse("Moved", floor_above, buttons=1)
-    window.mouse("Released", floor_above)
-    window.wait_until("document.querySelector('.logbook li')?.textContent.includes('A climbs to floor 5')")
+    print("a drag with the button down still drives, even by way of the panel", flush=True)
+    start, stop = above(window, 0, 0), above(window, 0, 1)
+    window.mouse("Pressed", start, buttons=1)
+    for point in (beside_the_hotel, stop):
+        window.mouse("Moved", point, buttons=1)
+    window.mouse("Released", stop)
+    window.wait_until("document.querySelector('.logbook')?.textContent.includes('A climbs to floor 5')")
