@@ -1,4 +1,5 @@
 // Driving a pair by pulling either of its cars. The counterweight follows as you pull.
+import browser
 import ./building { Car, owner }
 import ./game { Move }
 import ./layout
@@ -19,6 +20,19 @@ task slip {
   restart on session.choices
 
   @grip = none
+}
+
+// A release isn't always reported. The picture then loses the pointer too, so the whole page
+// watches.
+task notice_lost_release {
+  run while @is_dragging
+
+  document.on_pointermove(
+    event => if event.buttons == 0 and event.pointer_id == @grip?.pointer { cancel() },
+    capture: true,
+  )
+
+  await until not @is_dragging
 }
 
 pub fn can_drag(car: Car) -> Bool { not drives_of(session.game.rigging.cable_of(car)).is_empty() }
