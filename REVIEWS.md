@@ -1,5 +1,7 @@
 # Reviews
 
+The three bugs below have been fixed, and so have the link that froze the page and the drag that went on. The owner has let the other points stand.
+
 ## 2027-01-09, at f79ace8
 
 All of this was in Chromium, on the built page.
