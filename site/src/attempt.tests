@@ -1,5 +1,5 @@
 import ./helpers { is_won_in_time, race_to }
-import ./lesson { code_of, move_from }
+import ./notation { code_of, move_from }
 import ./race { Race }
 
 // Makes these moves, whichever crew they belong to.

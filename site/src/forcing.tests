@@ -1,4 +1,5 @@
-import ./lesson { Lesson, code_of, move_from }
+import ./lesson { Lesson }
+import ./notation { code_of, move_from }
 
 fn reply_to(lesson: Lesson, code: Str) -> Text {
   game = lesson.start().after(move_from(lesson.start(), code))

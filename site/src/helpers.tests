@@ -4,7 +4,8 @@ import random
 import ./building { Crew, cars }
 import ./game { Game, Move, every_move }
 import ./hotel { Hotel }
-import ./lesson { Lesson, lead_in, move_from }
+import ./lesson { Lesson, lead_in }
+import ./notation { move_from }
 import ./opponent { Skill }
 import ./race { Race, Setup }
 import ./rigging { Cable }

@@ -1,8 +1,8 @@
 // The nine lessons. Each is a position in which Gold can force a win by one idea.
 import json { Json }
-import ./game { Game, Move }
+import ./game { Game }
 import ./hotel { Hotel }
-import ./words
+import ./notation { move_from }
 
 // `length` is how many moves Gold needs.
 pub table Lesson     | title: Str           | hotel: Hotel | length: Int {
@@ -50,20 +50,6 @@ pub fn Lesson.start(self) -> Game {
   claim result.turn == :gold
 
   starts[Int(self)]
-}
-
-pub fn move_from(game: Game, code: Str) -> Move {
-  game.moves().first_where(move => code_of(game, move) == code) else panic("{code} isn't allowed")
-}
-
-// B4 drives B to floor 4, F>A is a transfer, and A=B is a reconnection.
-pub fn code_of(game: Game, move: Move) -> Text {
-  match move {
-    :drive(cable, notches) => words.letter(game.rigging.car_on(cable, game.turn))
-      + words.floor_mark(game.rigging.stop(cable, notches, game.turn))
-    :transfer(from, to) => "{words.letter(from)}>{words.letter(to)}"
-    :reconnect(first, second) => "{words.letter(first)}={words.letter(second)}"
-  }
 }
 
 // What a lesson teaches, without naming its move.
