@@ -11,15 +11,15 @@ import ./finale { LessonResult, Result }
 import ./help { Help }
 import ./journey
 import ./lesson { Lesson }
-import ./lessons { Brief, LessonList }
+import ./lesson_views { Brief, LessonList }
 import ./link
 import ./logbook { Logbook }
 import ./marks
 import ./new_game { NewGame }
 import ./news { News }
+import ./notebook { Notebook }
 import ./opponent
 import ./other_tabs
-import ./plan { Notebook }
 import ./race { Race }
 import ./scores { Scores }
 import ./session

@@ -18,7 +18,7 @@ fn keeping_moves(attempt: Attempt) -> List<Text> {
     .sorted()
 }
 
-test "the long way has the answers that the ticket gives" {
+test "in the long way, B6 comes too soon, and after B5 every reply leaves a win" {
   expect reply_of(tried(:the_long_way, "A>B A=B B6")) == "B=C"
   expect tried(:the_long_way, "A>B A=B B6 B=C").verdict() == :slipped
 

@@ -7,8 +7,8 @@ import ./ghosts { Ghosts }
 import ./layout
 import ./machinery { Cab, Rope, Winch }
 import ./marks { Marks }
+import ./notebook { Route }
 import ./people { Person }
-import ./plan { Route }
 import ./pose { Pose }
 import ./rigging { Cable }
 import ./scenery { Scenery }

@@ -17,6 +17,7 @@ pub Move is Json
 // For each crew, how many guests have left the lobby, and how many have reached the roof.
 type Tally { boarded: [Int; 2] = [0, 0], arrived: [Int; 2] = [0, 0] }
 
+// One position, with no past. A whole game is a Race.
 pub type Game {
   pub readonly hotel: Hotel,
   pub readonly rigging: Rigging,

@@ -56,7 +56,7 @@ pub spec fn end_of(hotel: Hotel, start: Spot, legs: [Leg]) -> Spot? {
 
 pub spec fn step(hotel: Hotel, spot: Spot, leg: Leg) -> Spot? {
   (from, to) = match leg {
-    :ride(car, low, high, _) => ((car, low), (car, high))
+    :ride(car, start, end, _) => ((car, start), (car, end))
     :cross(left, entered, floor) => ((left, floor), (entered, floor))
     :rehang(car, _) => ((car, spot.floor), (car, spot.floor))
   }

@@ -43,7 +43,7 @@ test "a plan runs without a gap from where its guest is to the roof" (hotel: Hot
   var floor = if car is some(first) { game.floor(first) } else { lobby }
   for leg in journey.legs {
     (from, to) = match leg {
-      :ride(ridden, low, high, _) => ((ridden, low), (ridden, high))
+      :ride(ridden, start, end, _) => ((ridden, start), (ridden, end))
       :cross(left, entered, level) => ((left, level), (entered, level))
       :rehang(hung, _) => ((hung, floor), (hung, floor))
     }

@@ -1,4 +1,4 @@
-// What the page has in mind: the stop that it checked, and the journey that it's counting on.
+// Shows what the page has in mind: the stop that it checked, and the journey that it's counting on.
 import ./journey { Journey, Leg }
 import ./layout { car_center }
 import ./opponent { Skill }
@@ -94,7 +94,7 @@ pub view Route() {
   <g class="route" transform="translate(23 0)">
     for index, leg in trip.legs key index {
       (from, to) = match leg {
-        :ride(car, low, high, _) => (car_center(car, low), car_center(car, high))
+        :ride(car, start, end, _) => (car_center(car, start), car_center(car, end))
         :cross(left, entered, floor) => (car_center(left, floor), car_center(entered, floor))
         :rehang(_, _) => continue
       }
