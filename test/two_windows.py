@@ -87,6 +87,7 @@ def win_lesson_while_busy(browser, moment):
             window.click_at(window.center(f"document.querySelector('#lesson-{number}')"))
             window.wait_until("document.querySelector('.brief')")
         with first.busy(**{moment: press("Drive B to the lobby")}):
+            # The star isn't the first thing that the busy window has to hear of.
             second.click("Bell")
             second.click("Drive B to floor 4")
             second.wait_until("localStorage.lessons?.includes('dead_heat')")

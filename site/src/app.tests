@@ -1,8 +1,8 @@
 import test_tabs { css, open_tab, wait }
 import ./helpers { neck_and_neck }
 import ./page_helpers {
-  cable_ends, car_floors, guest_places, hanging_length, open_saved, open_with_friend, start_game,
-  make_move, open_on_phone, reload_with,
+  cable_ends, car_floors, guest_places, hanging_length, lit_lamps, make_move, open_on_phone,
+  open_saved, open_with_friend, reload_with, start_game,
 }
 import ./saving { SavedRace }
 
@@ -57,7 +57,7 @@ test "guests who reach the roof are counted for their own crews" {
   }
 
   expect guest_places(tab, "gold")[1] == "-8" and guest_places(tab, "jade")[0] == "-8"
-  expect tab.count(css(".gold .lit")) == 1 and tab.count(css(".jade .lit")) == 1
+  expect lit_lamps(tab) == (1, 1)
   expect tab.texts(css(".news p")) == [
     "Gold: B climbs to the roof, and D sinks to floor 4. A Gold guest arrives. A Jade guest arrives.",
   ]
@@ -157,7 +157,7 @@ test "two guests in one car both count" {
     [:drive(:rose, 2), :drive(:iris, -1), :transfer(0, 1), :drive(:iris, 1), :drive(:rose, 2)],
     skill: none,
   )
-  expect tab.count(css(".gold .lit")) == 2 and tab.count(css(".jade .lit")) == 0
+  expect lit_lamps(tab) == (2, 0)
   expect tab.texts(css(".news p"))
     == ["Gold: B climbs to the roof, and D sinks to floor 4. Two Gold guests arrive."]
 }

@@ -1,6 +1,6 @@
 import random
 import test_tabs { BrowserTab, css, open_tab, wait }
-import ./page_helpers { card, open_lesson, open_saved, play_all, saved_race }
+import ./page_helpers { card, mute, notices, open_lesson, open_saved, play_all, saved_race }
 
 with test_tabs
 
@@ -21,7 +21,7 @@ fn listed(tab: BrowserTab) -> List<Text> {
 
 fn open_without_bell() -> BrowserTab {
   tab = open_saved([:drive(:rose, 2), :drive(:iris, -1)])
-  tab.click("Bell")
+  mute(tab)
   tab
 }
 
@@ -101,7 +101,7 @@ test "two tabs that win at the same time both keep their stars" {
 
 test "a tab that has slept through another's star doesn't erase it, or turn it into a tick" {
   elsewhere = open_tab("/", browser: "elsewhere")
-  elsewhere.click("Bell")
+  mute(elsewhere)
   solve_fifth_lesson(elsewhere)
 
   (tab, number) = (open_without_bell(), each(1, 5))
@@ -125,7 +125,7 @@ test "awards that can't be read start blank, and the game is unaffected" {
   tab.store(:local, "lessons", each("", "[3", `{"best":[["down_is_up","moon"]]}`), is_heard: false)
   tab.reload()
   expect listed(tab) == [] and tab.is_visible("Moves so far (2)")
-  expect tab.count(css(".panel [role=alert]")) == 0
+  expect notices(tab) == []
   solve_first_lesson(tab)
   expect listed(tab) == ["1 star"] and saved_race(tab) == saved
 }
@@ -197,7 +197,7 @@ test "as storage fills and empties, each tab lists every saved award, and its ow
 
 test "a game's opening news invites you to the lessons, until one is solved in any tab" {
   (tab, other) = (open_tab("/"), open_tab("/"))
-  other.click("Bell")
+  mute(other)
   open_lesson(other, 1)
   expect tab.has_text(css(".news"), "New here? Try a lesson.")
   other.click("Hint")

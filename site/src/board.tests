@@ -2,7 +2,9 @@
 import random
 import test_tabs { BrowserTab, css, open_tab, wait }
 import ./hotel { Hotel }
-import ./page_helpers { cable_ends, car_floors, guest_places, hanging_length, start_game }
+import ./page_helpers {
+  cable_ends, car_floors, guest_places, hanging_length, lit_lamps, mute, start_game,
+}
 
 with test_tabs
 
@@ -10,7 +12,7 @@ test "the picture follows any mix of moves, Undo and reloads, and no cable is dr
   set_time_limit(480s)
   for hotel in Hotel.all {
     tab = open_tab("/", browser: hotel.name)
-    tab.click("Bell")
+    mute(tab)
     start_game(tab, [hotel.title, "A friend"])
     lengths = drawn_lengths(tab)
     var rng = random.new(Int(hotel)), past = List<Game>(), game = Game(hotel, :gold)
@@ -58,8 +60,9 @@ fn expect_picture_of(tab: BrowserTab, game: Game) {
     )
     others: List<Text> = List.filled(game.score(crew), "-8") + ["-0", "-0", "-0"]
     expect guest_places(tab, crew.name).sorted() == (riders + others).sorted()
-    expect tab.count(css(".{crew.name} .lit")) == min(game.score(crew), 3)
   }
+
+  expect lit_lamps(tab) == (min(game.score(:gold), 3), min(game.score(:jade), 3))
 
   // Every move that's allowed has a mark and a button, and no other does.
   expect tab.count(css(".mark")) == game.moves().size

@@ -1,6 +1,6 @@
 import test_tabs { BrowserTab, css, open_tab, wait }
 import ./page_helpers {
-  car_floors, card, mark, open_lesson, open_on_phone, open_saved, places, play_all,
+  car_floors, card, lit_lamps, mark, mute, open_lesson, open_on_phone, open_saved, places, play_all,
 }
 import ./words
 
@@ -9,10 +9,6 @@ with test_tabs
 const slip: List<Text> = ["That let the win slip.", "Try again"]
 
 fn news(tab: BrowserTab) -> Text { tab.texts(css(".news p")).join(" ") }
-
-fn score(tab: BrowserTab) -> (Int, Int) {
-  (tab.count(css(".gold .lit")), tab.count(css(".jade .lit")))
-}
 
 fn is_solved(tab: BrowserTab) -> Bool { tab.texts(css(".result h2")) == ["Solved"] }
 
@@ -32,7 +28,7 @@ test "the nine lessons are listed with their lengths" {
 test "each lesson's hint is its one first move, and hints lead through all nine" {
   set_time_limit(240s)
   tab = open_tab("/")
-  tab.click("Bell")
+  mute(tab)
   tab.set_frame_rate(4)
   open_lesson(tab, 1)
   first_moves = [
@@ -66,7 +62,7 @@ test "a lesson has no plan, and its log and Undo go back only to its start" {
   expect tab.count(css(".notebook, .route, .logbook")) == 3
   open_lesson(tab, 5)
   wait(1s)
-  expect score(tab) == (2, 1) and tab.is_visible("Moves left: 2") and tab.is_disabled("Undo")
+  expect lit_lamps(tab) == (2, 1) and tab.is_visible("Moves left: 2") and tab.is_disabled("Undo")
   expect tab.count(css(".notebook, .route, .logbook")) == 0
   expect news(tab) == "Win in 2 moves, whatever Jade does."
 
@@ -80,7 +76,7 @@ test "a lesson has no plan, and its log and Undo go back only to its start" {
 
 test "a slip is answered before its card shows, and Undo takes back both" {
   tab = open_tab("/")
-  tab.click("Bell")
+  mute(tab)
   open_lesson(tab, 5)
   tab.click("Transfer from A to B")
   wait(1s)
@@ -100,7 +96,7 @@ test "a slip is answered before its card shows, and Undo takes back both" {
 test "Jade wins at once after a slip if it can, and doesn't reply to one that ends the game" {
   set_time_limit(120s)
   tab = open_tab("/")
-  tab.click("Bell")
+  mute(tab)
   for (number, button, last_news, move_count) in [
     (2, "Drive A to floor 1", "Jade: E climbs to the roof", 2),
     (7, "Drive B to floor 4", "Jade: D climbs to the roof", 2),
@@ -118,7 +114,7 @@ test "Jade wins at once after a slip if it can, and doesn't reply to one that en
 
 test "Undo in the long way gives back just the last move, and the win then earns a tick" {
   tab = open_tab("/")
-  tab.click("Bell")
+  mute(tab)
   open_lesson(tab, 9)
   play_all(tab, ["Transfer from A to B", "Drive B to floor 6"])
   expect card(tab) == slip

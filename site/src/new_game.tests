@@ -2,7 +2,7 @@ import json
 import test_tabs { BrowserTab, css, open_tab, wait }
 import ./helpers { neck_and_neck, trading_cars }
 import ./page_helpers {
-  make_move, open_saved, open_with_friend, reload_with, saved_race, start_game,
+  is_asking, make_move, open_saved, open_with_friend, reload_with, saved_race, start_game,
 }
 import ./saving { SavedRace }
 
@@ -13,7 +13,7 @@ test "N and then Enter doesn't throw away a game" {
   tab.press("n")
   tab.press("enter")
   expect saved_race(tab).moves.size == 12
-  expect tab.is_visible("Give up this game?") and tab.is_focused("Keep playing")
+  expect is_asking(tab) and tab.is_focused("Keep playing")
 }
 
 // Each kind of game, and whether it would be a loss to replace it.
@@ -34,8 +34,6 @@ fn kinds_of_game() -> List<(SavedRace, Bool)> {
 
 // How the tab comes by the game. If it's asleep, it still shows an earlier one that has ended.
 type Way = loaded | heard | asleep | asleep_and_plays_again
-
-fn is_asking(tab: BrowserTab) -> Bool { tab.is_visible("Give up this game?") }
 
 test "however a game is started, it asks first just if a person has moved in an unfinished one" {
   set_time_limit(240s)

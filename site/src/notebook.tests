@@ -2,7 +2,7 @@ import test_tabs { BrowserTab, css, open_tab, wait }
 import ./cabin { Guest }
 import ./game { Game }
 import ./page_helpers {
-  car_floors, open_saved, open_with_friend, play_and_wait_for_reply, saved_race,
+  car_floors, mute, open_saved, open_with_friend, play_and_wait_for_reply, saved_race,
 }
 
 with test_tabs
@@ -80,7 +80,7 @@ test "through a whole game, the chosen strength makes each reply and each plan" 
   for skill in Skill.all {
     tab = open_saved([], skill: skill, seed: 7)
     tab.set_frame_rate(2)
-    tab.click("Bell")
+    mute(tab)
     expect tab.texts(css(".notebook h2")) == ["The {skill.name}'s plan"]
 
     var game = Game(:meridian, :gold), plans_shown = 0

@@ -3,8 +3,9 @@ import json
 import test_tabs { BrowserTab, css, open_blank_tab, open_tab, wait }
 import ./game { Move }
 import ./hotel { Hotel }
+import ./link
 import ./opponent { Skill }
-import ./race { Setup }
+import ./race { Race, Setup }
 import ./saving { SavedRace }
 
 // Opens the page on a game that has had these moves.
@@ -36,6 +37,12 @@ pub fn reload_with(tab: BrowserTab, saved: SavedRace) {
 pub fn saved_race(tab: BrowserTab) -> SavedRace {
   json.try_decode<SavedRace>(tab.stored(:local, "race") else "") else panic("no race is saved")
 }
+
+pub fn link_to(race: Race) -> Text { "/#" + link.write(race) }
+
+// The simulated browser has no sound, so a test that rings the bell has to move to Chromium, which
+// is much slower. This switches the bell off in all of the browser's tabs.
+pub fn mute(tab: BrowserTab) { tab.click("Bell") }
 
 // Starts a new game, after picking these choices in its dialog.
 pub fn start_game(tab: BrowserTab, choices: [Str]) {
@@ -121,6 +128,15 @@ pub fn open_lesson(tab: BrowserTab, number: Int) {
   tab.press("l")
   tab.click(css("#lesson-{number}"))
 }
+
+// How many lamps are lit in Gold's score, and in Jade's.
+pub fn lit_lamps(tab: BrowserTab) -> (Int, Int) {
+  (tab.count(css(".gold .lit")), tab.count(css(".jade .lit")))
+}
+
+pub fn notices(tab: BrowserTab) -> List<Text> { tab.texts(css(".panel [role=alert]")) }
+
+pub fn is_asking(tab: BrowserTab) -> Bool { tab.is_visible("Give up this game?") }
 
 pub fn card(tab: BrowserTab) -> List<Text> { tab.texts(css(".result :is(h2, p, button)")) }
 

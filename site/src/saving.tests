@@ -2,12 +2,11 @@ import random
 import test_tabs { BrowserTab, becomes_true, css, open_tab, wait }
 import ./building { cars }
 import ./helpers { draw_or_lose, neck_and_neck, trading_cars }
-import ./link
 import ./opponent { Skill }
 import ./words
 import ./page_helpers {
-  car_floors, make_move, open_saved, open_with_friend, play_and_wait_for_reply, saved_race,
-  start_game,
+  car_floors, link_to, lit_lamps, make_move, mute, notices, open_saved, open_with_friend,
+  play_and_wait_for_reply, saved_race, start_game,
 }
 
 with test_tabs
@@ -93,7 +92,7 @@ test "any mix of moves, Undo, reloads and new games in three tabs makes one game
   set_time_limit(240s)
   skill: Skill? = each(none, some(Skill.bellhop))
   tabs = [open_saved([], skill: skill), open_tab("/"), open_tab("/")]
-  tabs[0].click("Bell")
+  mute(tabs[0])
   var rng = random.new(1), race = unpack(saved_race(tabs[0]))
   for _ in 0..40 {
     for tab in tabs { tab.set_frame_rate(4) }
@@ -127,7 +126,7 @@ test "as storage fills and empties, each tab shows the newest save and its own m
   tabs = [open_saved([], skill: none), open_tab("/"), open_tab("/")]
   var rng = random.new(each(0..3)), saved = unpack(saved_race(tabs[0])), is_full = false
   var shown = List.filled(tabs.size, saved)
-  tabs[0].click("Bell")
+  mute(tabs[0])
   for _ in 0..40 {
     if rng.below(3) == 0 { is_full = not is_full }
     for tab in tabs {
@@ -144,7 +143,7 @@ test "as storage fills and empties, each tab shows the newest save and its own m
       }
       1 => {
         shown[index] = Race(saved.setup, rng.below(1000))
-        tab.visit("/#" + link.write(shown[index]))
+        tab.visit(link_to(shown[index]))
         if before.is_at_stake() { tab.click("Give it up") }
       }
       choice if choice < 4 or moves.is_empty() => {
@@ -261,7 +260,7 @@ test "moves that couldn't be saved stay, and are saved with the next that there'
 
 test "a game that another tab has saved wins over a move that couldn't be saved" {
   (tab, other) = (open_with_friend(), open_tab("/"))
-  tab.click("Bell")
+  mute(tab)
   tab.set_storage_full(true)
   make_move(tab, "Drive A to floor 5")
   expect tab.has_text(css("body"), "couldn't be saved")
@@ -275,7 +274,7 @@ test "a game that another tab has saved wins over a move that couldn't be saved"
     for each_tab in [tab, other] {
       if is_reloaded { each_tab.reload() }
       expect each_tab.is_visible("Moves so far (4)")
-      expect each_tab.count(css(".gold .lit")) == 1 and each_tab.count(css(".jade .lit")) == 0
+      expect lit_lamps(each_tab) == (1, 0)
     }
   }
 }
@@ -290,8 +289,6 @@ test "a save that an earlier visit wrote is still read, with every kind of move"
   expect car_floors(tab) == [3.0, 2.0, 3.0, 3.0, 2.0, 5.0]
   expect tab.is_visible("Moves so far (5)") and tab.is_visible("The manager is thinking…")
 }
-
-fn notices(tab: BrowserTab) -> List<Text> { tab.texts(css(".panel [role=alert]")) }
 
 test "a save that's cut short says so, until the next move" {
   var moves: List<Move> = copy draw_or_lose()[..10]

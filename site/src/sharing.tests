@@ -4,8 +4,8 @@ import ./helpers {
   forged, long_race, long_walk, neck_and_neck, race_of, raced, trading_cars, won_by_gold,
 }
 import ./page_helpers {
-  cable_ends, car_floors, card, make_move, open_lesson, open_saved, open_with_friend, saved_race,
-  start_game,
+  cable_ends, car_floors, card, is_asking, link_to, lit_lamps, make_move, notices, open_lesson,
+  open_saved, open_with_friend, saved_race, start_game,
 }
 import ./race { Setup }
 import ./saving { pack }
@@ -25,7 +25,7 @@ fn without_origin(address: Str) -> Text {
   "/" + ((address.cut_text("://").1 else "").cut('/').1 else "")
 }
 
-fn saved_link(tab: BrowserTab) -> Text { "/#" + link.write(saving.unpack(saved_race(tab))) }
+fn saved_link(tab: BrowserTab) -> Text { link_to(saving.unpack(saved_race(tab))) }
 
 test "Copy link copies the page's address with the game, and leaves the address bar alone" {
   tab = open_with_friend()
@@ -75,10 +75,6 @@ test "a lesson has no Copy link" {
   expect tab.is_visible("Copy link") and not tab.is_visible("Link copied.")
 }
 
-fn link_to(race: Race) -> Text { "/#" + link.write(race) }
-
-fn notices(tab: BrowserTab) -> List<Text> { tab.texts(css(".panel [role=alert]")) }
-
 const refusal: List<Text> = ["That link couldn't be opened."]
 
 fn play_in_the_orangery() -> BrowserTab {
@@ -112,7 +108,7 @@ test "a link leaves the address bar, and its game is then that browser's own" {
   make_move(tab, "Drive A to the roof")
   tab.reload()
   expect tab.is_visible("Moves so far (4)") and tab.count(css("dialog")) == 0
-  expect tab.count(css(".gold .lit")) == 1 and tab.count(css(".jade .lit")) == 0
+  expect lit_lamps(tab) == (1, 0)
   sender.reload()
   expect sender.is_visible("Moves so far (3)")
 }
@@ -184,8 +180,6 @@ test "a bad link leaves the game or the lesson alone, and its notice waits for a
   expect notices(tab) == []
 }
 
-fn is_asking(tab: BrowserTab) -> Bool { tab.is_visible("Give up this game?") }
-
 // How the link comes to the browser's game. A tab that's asleep hasn't heard of that game.
 type Way = opened | pasted | pasted_asleep | pasted_in_lesson | pasted_over_question
 
@@ -241,7 +235,7 @@ test "a link cuts off a move, a lesson or a dialog, and clears the notice about 
     key => tab.press(key)
   }
 
-  tab.visit("/#" + link.write(raced([:drive(:rose, 2)])))
+  tab.visit(link_to(raced([:drive(:rose, 2)])))
   wait(4s)
   expect car_floors(tab) == [4.0, 4.0, 8.0, 6.0, 0.0, 4.0] and tab.is_visible("Jade's turn")
   expect tab.count(css("dialog, .brief")) == 0 and notices(tab) == []

@@ -4,7 +4,8 @@ import random
 import test_tabs { BrowserTab, css, open_tab, wait }
 import ./helpers { neck_and_neck }
 import ./page_helpers {
-  car_floors, make_move, open_lesson, open_saved, open_with_friend, play_all, saved_race,
+  car_floors, is_asking, make_move, mute, open_lesson, open_saved, open_with_friend, play_all,
+  saved_race,
 }
 import ./saving { SavedRace }
 
@@ -13,7 +14,7 @@ with test_tabs
 test "a reply that was due waits for the game to come back, by its button or by a reload" {
   set_time_limit(120s)
   tab = open_tab("/")
-  tab.click("Bell")
+  mute(tab)
   tab.click("Drive A to floor 5")
   wait(each(0s, 800ms))
   open_lesson(tab, 3)
@@ -39,7 +40,7 @@ test "a reply that was due waits for the game to come back, by its button or by 
 test "another tab's moves don't disturb a lesson, and New game asks about them" {
   set_time_limit(120s)
   (tab, other) = (open_with_friend(), open_tab("/"))
-  tab.click("Bell")
+  mute(tab)
   open_lesson(tab, 5)
   play_all(tab, ["Reconnect A and B"])
   tab.hover("Drive A to the roof")
@@ -55,7 +56,7 @@ test "another tab's moves don't disturb a lesson, and New game asks about them" 
   expect tab.count(css(".brief")) == 0 and car_floors(tab) == car_floors(other)
   expect tab.is_visible("Moves so far (2)")
   tab.click("Start")
-  expect tab.is_visible("Give up this game?") and saved_race(tab).moves.size == 2
+  expect is_asking(tab) and saved_race(tab).moves.size == 2
 }
 
 test "a tab in a lesson makes no reply for another, and comes back to a save that it slept through" {
@@ -86,7 +87,7 @@ test "a finished game and the notice about its save are set aside, and come back
 test "no mix of moves, hints, Undo and lessons, at any moment, changes the saved game" {
   set_time_limit(240s)
   tab = open_saved([:drive(:rose, 2), :drive(:iris, -1)])
-  tab.click("Bell")
+  mute(tab)
   tab.set_frame_rate(5)
   tab.click("Drive A to floor 5")
   saved = tab.stored(:local, "race")
