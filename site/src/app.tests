@@ -1,5 +1,5 @@
 import test_tabs { css, open_tab, wait }
-import ./helpers { neck_and_neck }
+import ./helpers { moves_of, neck_and_neck }
 import ./page_helpers {
   cable_ends, car_floors, guest_places, hanging_length, lit_lamps, make_move, open_on_phone,
   open_saved, open_with_friend, reload_with, start_game,
@@ -84,13 +84,7 @@ test "no move is offered while the cars are moving" {
 }
 
 test "the log has each move, with the latest first" {
-  tab = open_saved(
-    [
-      :drive(:rose, 2), :drive(:iris, -1), :drive(:rose, 2), :transfer(5, 3), :drive(:rose, -2),
-      :drive(:iris, 1), :drive(:rose, -2),
-    ],
-    skill: none,
-  )
+  tab = open_saved(moves_of("B4 E2 BR F>D B4 EL BL"), skill: none)
   tab.click("Moves so far (7)")
   expect tab.texts(css(".logbook li"))[..3] == [
     "Gold: B sinks to the lobby, and D climbs to the roof. A Gold guest boards. A Jade guest arrives.",
@@ -153,10 +147,7 @@ test "random use never breaks the page" {
 }
 
 test "two guests in one car both count" {
-  tab = open_saved(
-    [:drive(:rose, 2), :drive(:iris, -1), :transfer(0, 1), :drive(:iris, 1), :drive(:rose, 2)],
-    skill: none,
-  )
+  tab = open_saved(moves_of("B4 E2 A>B EL BR"), skill: none)
   expect lit_lamps(tab) == (2, 0)
   expect tab.texts(css(".news p"))
     == ["Gold: B climbs to the roof, and D sinks to floor 4. Two Gold guests arrive."]

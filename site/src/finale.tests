@@ -1,6 +1,5 @@
 import test_tabs { BrowserTab, css, open_tab, wait }
-import ./game { Move }
-import ./helpers { draw_or_lose, neck_and_neck, trading_cars }
+import ./helpers { draw_or_lose, moves_of, neck_and_neck, trading_cars }
 import ./page_helpers { car_floors, guest_places, make_move, open_lesson, open_saved, saved_race }
 
 with test_tabs
@@ -100,8 +99,7 @@ test "the page draws a game that it would lose" {
 }
 
 test "the page doesn't reply to a move that draws" {
-  round: List<Move> = [:transfer(5, 0), :transfer(0, 5), :transfer(0, 5), :transfer(5, 0)]
-  tab = open_saved([Move.drive(:rose, 1)] + round + round[..3])
+  tab = open_saved(moves_of("B2 F>A A>F A>F F>A F>A A>F A>F"))
   tab.click("Transfer from F to A")
   wait(7s)
   expect_draw(tab, "0 to 0, after 9 moves")

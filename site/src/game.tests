@@ -1,4 +1,4 @@
-import ./helpers { neck_and_neck, played, wandered }
+import ./helpers { moves_of, neck_and_neck, played, wandered }
 
 test "each crew starts with a guest on the even cable, and one in its fast car" {
   game = Game(:meridian, :gold)
@@ -14,7 +14,7 @@ test "every hotel is the same for both crews" (hotel: Hotel) {
 }
 
 test "a guest gets out at the roof, and only an empty car takes one on in the lobby" {
-  game = played([:drive(:pearl, 2), :drive(:iris, -1), :drive(:pearl, 2), :drive(:iris, -1)])
+  game = played(moves_of("A6 E2 AR E4"))
   expect game.score(:gold) == 1 and game.cabins[0].is_empty()
   expect game.floor(5) == lobby and game.cabins[5].count(:jade) == 1
 
@@ -32,11 +32,11 @@ test "a crew holds a winch until it drives another" {
   game = played([:drive(:rose, 1)])
   expect not game.allows(:drive(:rose, -1))
   expect game.after(:drive(:iris, -1)).allows(:drive(:rose, 1))
-  expect played([:drive(:rose, 1), :drive(:iris, -1), :drive(:pearl, 1)]).allows(:drive(:rose, -1))
+  expect played(moves_of("B2 E2 A5")).allows(:drive(:rose, -1))
 }
 
 test "a guest can cross into a rival's car, and keeps their crew" {
-  game = played([:drive(:rose, 2), :drive(:iris, -2), :transfer(1, 4)])
+  game = played(moves_of("B4 E4 B>E"))
   expect game.cabins[1].is_empty()
   expect game.cabins[4].count(:gold) == 1 and game.cabins[4].count(:jade) == 1
   expect not game.allows(:drive(:rose, 1))
@@ -58,7 +58,7 @@ test "a transfer needs the crew's own guest, a level car and one bridge that rea
 }
 
 test "a full car takes nobody else" {
-  game = played([:drive(:rose, 2), :drive(:iris, -2), :transfer(1, 0)])
+  game = played(moves_of("B4 E4 B>A"))
   expect game.cabins[0].is_full()
   expect game.allows(:transfer(4, 5)) and not game.allows(:transfer(4, 0))
 }

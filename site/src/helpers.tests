@@ -10,6 +10,18 @@ import ./opponent { Skill }
 import ./race { Race, Setup }
 import ./rigging { Cable }
 
+// The moves that lead on from a hotel's opening, written as in "B4 F>A A=B" (see notation.stet).
+pub fn moves_of(codes: Str, hotel: Hotel = :meridian, first: Crew = :gold) -> List<Move> {
+  var game = Game(hotel, first), moves = List<Move>()
+  for code in codes.words() {
+    move = move_from(game, code)
+    moves.push(move)
+    game = game.after(move)
+  }
+
+  moves
+}
+
 // The game after these moves, with Gold going first.
 pub fn played(moves: [Move], hotel: Hotel = :meridian) -> Game {
   var game = Game(hotel, :gold)
@@ -32,15 +44,18 @@ pub fn wandered(hotel: Hotel, picks: [u8]) -> Game {
 // Both crews run their fast cars up and down, until each has two guests on the roof and a third on
 // floor 4. Gold is to move.
 pub fn neck_and_neck() -> List<Move> {
-  [2, 2, -2, -2, 2, 2, -2, -2, 2].flat_map(notches => [
-    Move.drive(:rose, notches),
-    :drive(:iris, -notches),
-  ])
+  moves_of("B4 E4 BR ER B4 E4 BL EL B4 E4 BR ER B4 E4 BL EL B4 E4")
 }
 
-// The race after these moves in the Meridian, with Gold going first.
-pub fn raced(moves: [Move], skill: Skill? = none, seed: Int = 1) -> Race {
-  var race = Race(Setup { skill }, seed)
+// The race after these moves. It's between two friends, unless the page is given a skill.
+pub fn raced(
+  moves: [Move],
+  hotel: Hotel = :meridian,
+  first: Crew = :gold,
+  skill: Skill? = none,
+  seed: Int = 1,
+) -> Race {
+  var race = Race(Setup { hotel, first, skill }, seed)
   for move in moves { expect race.play(move) }
   race
 }
@@ -48,25 +63,18 @@ pub fn raced(moves: [Move], skill: Skill? = none, seed: Int = 1) -> Race {
 // The guests in A and F trade cars and trade back, which brings up the opening at every fourth
 // move.
 pub fn trading_cars(move_count: Size) -> List<Move> {
-  round: List<Move> = [:transfer(0, 5), :transfer(5, 0), :transfer(5, 0), :transfer(0, 5)]
+  round = moves_of("A>F F>A F>A A>F")
   List.filled_by(move_count, index => round[index % 4])
 }
 
 // Gold leads 2 to 1, and wins after any of Jade's five moves but E to floor 4, which draws.
 pub fn draw_or_lose() -> List<Move> {
-  [
-    :drive(:rose, 2), :transfer(5, 0), :drive(:rose, 2), :drive(:pearl, 2), :drive(:rose, -2),
-    :drive(:pearl, 2), :drive(:rose, -2), :drive(:pearl, -1), :drive(:rose, 2), :drive(:iris, -2),
-    :drive(:rose, 1), :drive(:iris, 2), :drive(:rose, -1), :drive(:iris, -2), :drive(:rose, 1),
-    :drive(:iris, 2), :drive(:rose, -1),
-  ]
+  moves_of("B4 F>A BR F2 B4 FL BL F1 B4 E4 B6 EL B4 E4 B6 EL B4")
 }
 
 // A lesson's start as a race between two friends, with the moves that led to it.
 pub fn race_to(lesson: Lesson) -> Race {
-  var race = Race(Setup { hotel: lesson.hotel, skill: none }, 1)
-  for code in lead_in(lesson).split(' ') { expect race.play(move_from(race.game, code)) }
-  race
+  raced(moves_of(lead_in(lesson), hotel: lesson.hotel), hotel: lesson.hotel)
 }
 
 // A slow model of a forced win. It plays by all of a race's rules, so a draw would spoil the win.
@@ -85,17 +93,8 @@ pub fn is_won_in_time(race: Race, moves_left: Int) -> Bool {
   not is_golds_turn
 }
 
-// The race after these moves, which are written as in "B4 F>A A=B".
-pub fn race_of(setup: Setup, codes: Str, seed: Int = 1) -> Race {
-  var race = Race(setup, seed)
-  for code in codes.words() { expect race.play(move_from(race.game, code)) }
-  race
-}
-
 // Gold has won, by 3 guests to 1.
-pub fn won_by_gold() -> Race {
-  race_of(Setup { skill: none }, "C6 D6 B>E DR C4 D6 B>A F2 A>D FL BL")
-}
+pub fn won_by_gold() -> Race { raced(moves_of("C6 D6 B>E DR C4 D6 B>A F2 A>D FL BL")) }
 
 // A race of this many moves that's still going.
 pub fn long_race(move_count: Int, seed: Int = 1) -> Race {

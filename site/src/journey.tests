@@ -1,16 +1,13 @@
 import random
 import ./game { Move }
-import ./helpers { draw_or_lose, played, raced, trading_cars, wandered }
+import ./helpers { draw_or_lose, moves_of, played, raced, trading_cars, wandered }
 
 fn line_of(moves: [Move]) -> List<Game> {
   List.filled_by(moves.size + 1, turn => played(moves[..turn]))
 }
 
 test "a stowaway's journey borrows the rival's climb" {
-  line = line_of([
-    :drive(:rose, 2), :drive(:iris, -2), :drive(:pearl, 1), :transfer(4, 1),
-    :drive(:rose, 1), :drive(:iris, 1), :drive(:rose, 1),
-  ])
+  line = line_of(moves_of("B4 E4 A5 E>B B6 E2 BR"))
   [journey] = completed_journeys(line, :jade) else panic("one of Jade's guests should arrive")
   expect journey.guest == Guest { crew: :jade, number: 1 }
   expect journey.legs == [:ride(4, 0, 4, :jade), :cross(4, 1, 4), :ride(1, 4, 8, :gold)]
@@ -18,20 +15,14 @@ test "a stowaway's journey borrows the rival's climb" {
 }
 
 test "a journey shows a change of cable, and being sent down isn't borrowing" {
-  line = line_of([
-    :drive(:rose, 1), :drive(:pearl, -2), :reconnect(0, 1), :drive(:iris, -1),
-    :drive(:rose, 2), :drive(:iris, 1), :drive(:rose, 1),
-  ])
+  line = line_of(moves_of("B2 F6 A=B E2 A6 EL AR"))
   [journey] = completed_journeys(line, :gold) else panic("one of Gold's guests should arrive")
   expect journey.legs == [:ride(0, 4, 2, :jade), :rehang(0, :rose), :ride(0, 2, 8, :gold)]
   expect not journey.legs.any(leg => journey.borrows(leg))
 }
 
 test "a climb is split into legs where its driver changes" {
-  line = line_of([
-    :drive(:pearl, 1), :drive(:iris, -1), :drive(:rose, 1), :drive(:pearl, 1), :drive(:rose, 1),
-    :drive(:pearl, 2),
-  ])
+  line = line_of(moves_of("A5 E2 B2 F2 B4 FL"))
   [journey] = completed_journeys(line, :gold) else panic("one of Gold's guests should arrive")
   expect journey.legs == [:ride(0, 4, 5, :gold), :ride(0, 5, 8, :jade)]
 }

@@ -1,4 +1,4 @@
-import ./helpers { forged, long_race, long_walk, race_of, raced, trading_cars, won_by_gold }
+import ./helpers { forged, long_race, long_walk, moves_of, raced, trading_cars, won_by_gold }
 
 test "any race comes back from its link, and from no shorter piece of it" (
   setup: Setup,
@@ -54,8 +54,9 @@ test "a link with a true checksum opens just if its next move is allowed" {
 }
 
 test "links that have been sent still open" {
-  setup = Setup { hotel: :orangery, first: :jade, skill: :manager }
-  expect read("cbdken-271828_31ff33b5") == race_of(setup, "E2 B4 A=B", seed: 271828)
+  moves = moves_of("E2 B4 A=B", hotel: :orangery, first: :jade)
+  expect read("cbdken-271828_31ff33b5")
+    == raced(moves, hotel: :orangery, first: :jade, skill: :manager, seed: 271828)
   expect Hotel.all.map(hotel => hotel.name) == ["meridian", "belvedere", "orangery"]
   expect rivals.map(rival => rival?.name else "friend")
     == ["friend", "bellhop", "concierge", "manager"]

@@ -1,6 +1,7 @@
 import random
 import test_tabs { BrowserTab, css, open_tab, wait }
 import ./building { owner }
+import ./helpers { moves_of }
 import ./hotel { Hotel }
 import ./page_helpers {
   cable_ends, car_floors, guest_places, mark, open_on_phone, open_saved, open_with_friend, places,
@@ -74,10 +75,7 @@ test "a reconnection's mark ties its two cars together" {
 }
 
 test "the outer cars' reconnection isn't hidden by a transfer into the car between them" {
-  tab = open_saved(
-    [:drive(:rose, 1), :drive(:iris, -1), :transfer(1, 4), :drive(:pearl, -1)],
-    hotel: :orangery,
-  )
+  tab = open_saved(moves_of("B2 E2 B>E F5", hotel: :orangery), hotel: :orangery)
   reconnection = tab.bounding_box(css("[data-move='Reconnect A and C'] .face"))
   expect not reconnection.overlaps(
     tab.bounding_box(css("[data-move='Transfer from E to B'] .face"))

@@ -1,5 +1,5 @@
 import ./hotel { Hotel }
-import ./helpers { draw_or_lose, played, raced, wandered }
+import ./helpers { draw_or_lose, moves_of, played, raced, wandered }
 
 // Plays a whole game, and gives every position of it.
 fn duel(hotel: Hotel, gold: Skill, jade: Skill, seed: Int) -> List<Game> {
@@ -57,11 +57,7 @@ test "the linked car's stop is given for a drive, and only for a drive" {
 
 test "a drive is passed over if the linked car would stop at the roof with the winning guest" {
   // Gold has two guests on the roof, and a third in A on floor 6.
-  game = played([
-    :drive(:rose, 2), :drive(:iris, -1), :drive(:rose, 2), :drive(:iris, 1), :drive(:rose, -2),
-    :drive(:iris, -1), :drive(:rose, -2), :drive(:iris, 1), :drive(:rose, 2), :drive(:iris, -1),
-    :drive(:rose, 2), :drive(:pearl, 2), :drive(:rose, -1),
-  ])
+  game = played(moves_of("B4 E2 BR EL B4 E2 BL EL B4 E2 BR F2 B6"))
   blunder = Move.drive(:pearl, 2)
   expect linked_stop(game, blunder) == Stop { car: 0, floor: 8 }
   expect foreseen_winner(game, blunder) == :gold

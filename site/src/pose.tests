@@ -1,4 +1,4 @@
-import ./helpers { played, wandered }
+import ./helpers { moves_of, played, wandered }
 import ./hotel { Hotel }
 
 test "each guest is drawn once: in their car, on the roof or in the queue" (
@@ -25,7 +25,7 @@ test "each guest is drawn once: in their car, on the roof or in the queue" (
 }
 
 test "of two guests in a car, only the one who crosses is drawn moving" {
-  game = played([:drive(:rose, 2), :drive(:iris, -1), :transfer(0, 1), :drive(:iris, 1)])
+  game = played(moves_of("B4 E2 A>B EL"))
   before = at_rest(game).figures
   moved = at_rest(game.after(:transfer(1, 5))).figures.filter(figure => not before.has(figure))
   expect moved

@@ -1,6 +1,5 @@
 import random
-import ./game { Move }
-import ./helpers { played, raced, trading_cars }
+import ./helpers { moves_of, played, raced, trading_cars }
 import ./hotel { Hotel }
 import ./race { Race, Setup }
 
@@ -20,29 +19,23 @@ test "positions that were undone no longer count" {
 }
 
 test "a position is a different one if its winches are in other hands" {
-  round: List<Move> = [:drive(:pearl, 1), :drive(:iris, -1), :drive(:pearl, -1), :drive(:iris, 1)]
+  round = moves_of("A5 E2 A4 EL")
   moves = round + round + round
   expect raced(moves[..8]).game.rigging == played([]).rigging
   expect [8, 9, 10].map(count => raced(moves[..count]).is_drawn()) == [false, false, true]
 }
 
 test "a reconnection that's barred for a turn doesn't make a position different" {
-  start: List<Move> = [:drive(:rose, 2), :drive(:iris, -2)]
-  barred = played(start + [:reconnect(4, 5), :reconnect(0, 1)])
-  free = played(start + [:reconnect(0, 1), :reconnect(4, 5)])
+  barred = played(moves_of("B4 E4 E=F A=B"))
+  free = played(moves_of("B4 E4 A=B E=F"))
   expect free.allows(:reconnect(0, 1)) and not barred.allows(:reconnect(0, 1))
   expect is_same_position(barred, free)
 }
 
 test "nor does it matter which of a crew's guests is in a car" {
-  start: List<Move> = [:drive(:rose, 2), :drive(:iris, -2)]
-  swapped = played(
-    start + [
-      :transfer(0, 5), :drive(:iris, 1), :transfer(1, 0), :drive(:iris, 1), :transfer(5, 1),
-      :drive(:iris, -2),
-    ]
-  )
-  expect swapped.cabins != played(start).cabins and is_same_position(swapped, played(start))
+  start = played(moves_of("B4 E4"))
+  swapped = played(moves_of("B4 E4 A>F E2 B>A EL F>B E4"))
+  expect swapped.cabins != start.cabins and is_same_position(swapped, start)
 }
 
 // All that counts in a position, written out.

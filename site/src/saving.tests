@@ -1,7 +1,7 @@
 import random
 import test_tabs { BrowserTab, becomes_true, css, open_tab, wait }
 import ./building { cars }
-import ./helpers { draw_or_lose, neck_and_neck, trading_cars }
+import ./helpers { draw_or_lose, moves_of, neck_and_neck, trading_cars }
 import ./opponent { Skill }
 import ./words
 import ./page_helpers {
@@ -347,7 +347,7 @@ test "a save from an older tab that has played on past a draw opens at the draw"
 test "the page's reply leaves the notice in every tab, and a person's next change clears it" {
   set_time_limit(120s)
   said: List<Text> = ["The saved game couldn't be played past move 3."]
-  tab = open_saved([:drive(:rose, 2), :transfer(5, 0), :drive(:rose, 2), :transfer(2, 3)])
+  tab = open_saved(moves_of("B4 F>A BR") + [:transfer(2, 3)])
   other = open_tab("/")
   expect notices(tab) == said and tab.is_visible("Moves so far (3)")
   wait(3s)

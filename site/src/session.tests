@@ -1,5 +1,5 @@
 import test_tabs { css, open_tab, wait }
-import ./helpers { neck_and_neck, played }
+import ./helpers { moves_of, neck_and_neck, played }
 import ./opponent { Skill }
 import ./words
 import ./page_helpers {
@@ -126,14 +126,10 @@ test "holding U down takes back one move, and not the whole game" {
 }
 
 test "a hint doesn't let the rival win on their next turn, when another move holds out" {
-  moves: List<Move> = [
-    :drive(:pearl, 1), :drive(:iris, -2), :drive(:pearl, 2), :drive(:iris, -2), :drive(:pearl, 1),
-    :drive(:iris, 2), :drive(:rose, 1), :drive(:iris, 2), :drive(:rose, 1), :drive(:iris, -2),
-    :drive(:rose, 2), :drive(:iris, -2), :drive(:rose, -1), :drive(:iris, 2), :drive(:rose, 1),
-    :drive(:iris, 2), :drive(:rose, -2), :drive(:pearl, -2), :transfer(2, 1), :reconnect(1, 2),
-    :drive(:rose, -2), :drive(:pearl, -2), :reconnect(0, 1), :transfer(3, 1), :reconnect(3, 5),
-    :drive(:iris, -2),
-  ]
+  moves = moves_of(
+    "A5 E4 A7 ER AR E4 B2 EL B4 E4 BR ER B6 E4 BR EL B4 F2 C>B B=C CL F4 A=B D>B D=F E4",
+    hotel: :orangery,
+  )
   tab = open_saved(moves, skill: :bellhop, seed: 0, hotel: :orangery)
   tab.click("Hint")
   play_and_wait_for_reply(tab, css("button.aimed"))

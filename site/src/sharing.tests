@@ -1,13 +1,12 @@
 import json
 import test_tabs { BrowserTab, css, open_tab, wait }
 import ./helpers {
-  forged, long_race, long_walk, neck_and_neck, race_of, raced, trading_cars, won_by_gold,
+  forged, long_race, long_walk, moves_of, neck_and_neck, raced, trading_cars, won_by_gold,
 }
 import ./page_helpers {
   cable_ends, car_floors, card, is_asking, link_to, lit_lamps, make_move, notices, open_lesson,
   open_saved, open_with_friend, saved_race, start_game,
 }
-import ./race { Setup }
 import ./saving { pack }
 import ./words
 
@@ -186,7 +185,7 @@ type Way = opened | pasted | pasted_asleep | pasted_in_lesson | pasted_over_ques
 test "a link replaces an unfinished game only once it's been given up" {
   set_time_limit(120s)
   (way, answer) = (Way.all[each(0..Way.all.size)], each("Keep playing", "escape", "Give it up"))
-  (own, linked) = (raced(neck_and_neck()[..5]), race_of(Setup { skill: none }, "A5 E2", seed: 7))
+  (own, linked) = (raced(neck_and_neck()[..5]), raced(moves_of("A5 E2"), seed: 7))
   first = open_saved([], skill: none)
   first.store(:local, "race", json.encode(pack(own)), is_heard: way != :pasted_asleep)
   if way == :pasted_in_lesson { open_lesson(first, 1) }
