@@ -38,6 +38,23 @@ test "the buttons offer just the floors that each car can reach" {
   expect tab.texts(css(".choices button")) == ["A F"]
 }
 
+test "a row of moves says what it needs just when it has no buttons" {
+  transfer = "Needs a guest, and a car with room at the same bridge."
+  reconnect = "Needs two level cars in one wing."
+  tab = open_with_friend()
+  expect tab.texts(css(".choices small")) == [reconnect]
+  expect tab.texts(css(".choices:last-child")) == [reconnect]
+  make_move(tab, "Drive A to floor 5")
+  expect tab.texts(css(".choices small")) == [transfer, reconnect]
+  tab.click("Undo")
+  wait(1s)
+  make_move(tab, "Drive B to floor 4")
+  expect tab.count(css(".choices small")) == 0 and tab.count(css(".choices button")) == 3
+  for button in ["Transfer from F to A", "Transfer from F to B", "Reconnect A and B"] {
+    expect tab.count(css(".choices button[aria-label='{button}']")) == 1
+  }
+}
+
 test "a transfer moves a guest, and a reconnection moves two cables" {
   tab = open_with_friend()
   make_move(tab, "Drive B to floor 4")

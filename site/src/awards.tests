@@ -141,6 +141,20 @@ test "an award that couldn't be saved is listed, and is saved with the next" {
   expect listed(tab) == ["1 star", "5 star"]
 }
 
+test "a star that couldn't be saved is saved when the same lesson earns a tick" {
+  tab = open_without_bell()
+  tab.set_storage_full(true)
+  solve_first_lesson(tab)
+  expect tab.has_text(css("body"), "couldn't be saved")
+  tab.set_storage_full(false)
+  open_lesson(tab, 1)
+  tab.click("Hint")
+  play_all(tab, ["Drive B to the lobby"])
+  expect card(tab)[1] == "3 to 1, with a tick"
+  tab.reload()
+  expect listed(tab) == ["1 star"]
+}
+
 test "a star that couldn't be saved is kept with the next, though another tab has saved its own" {
   (tab, other) = (open_without_bell(), open_tab("/"))
   tab.set_storage_full(true)

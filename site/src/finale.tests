@@ -1,6 +1,9 @@
 import test_tabs { BrowserTab, css, open_tab, wait }
-import ./helpers { draw_or_lose, moves_of, neck_and_neck, trading_cars }
-import ./page_helpers { car_floors, guest_places, make_move, open_lesson, open_saved, saved_race }
+import ./helpers { draw_or_lose, moves_of, neck_and_neck, trading_cars, won_by_gold }
+import ./page_helpers {
+  car_floors, card, guest_places, make_move, mute, open_lesson, open_saved, open_with_friend,
+  saved_race,
+}
 
 with test_tabs
 
@@ -32,6 +35,21 @@ test "Play again keeps the rival that was chosen" {
   tab = open_saved(neck_and_neck() + [:drive(:rose, 2)], skill: :manager)
   tab.click("Play again")
   expect saved_race(tab).moves.is_empty() and saved_race(tab).setup.skill == :manager
+}
+
+test "Try another game starts from the finished game's setup, and replaces it without asking" {
+  tab = open_with_friend()
+  mute(tab)
+  for turn in won_by_gold().turns { make_move(tab, words.command(turn.before, turn.move)) }
+  tab.click("Try another game")
+  for choice in ["The Meridian", "A friend", "Gold first"] { expect tab.is_checked(choice) }
+  tab.click("Cancel")
+  expect card(tab)[0] == "Gold wins" and tab.is_visible("Moves so far (11)")
+
+  for button in ["Try another game", "The Belvedere", "Start"] { tab.click(button) }
+  expect tab.texts(css(".hotel-name")) == ["The Belvedere"]
+  expect car_floors(tab) == [4.0, 0.0, 6.0, 6.0, 0.0, 4.0] and tab.is_visible("Gold's turn")
+  expect tab.count(css("dialog, .result, .logbook")) == 0
 }
 
 test "a dead heat is explained" {
@@ -112,11 +130,11 @@ test "the rules say when a game is drawn" {
 }
 
 fn expect_result_in_view(tab: BrowserTab, width: Int, height: Int) {
-  card = tab.bounding_box(css(".result"))
-  expect not card.overlaps(tab.bounding_box(css(".board")))
-  expect card.x >= 0.0 and card.x + card.width <= F64(width)
-  expect card.y >= max(tab.bounding_box(css(".panel")).y, 0.0)
-  expect card.y + card.height <= F64(height)
+  box = tab.bounding_box(css(".result"))
+  expect not box.overlaps(tab.bounding_box(css(".board")))
+  expect box.x >= 0.0 and box.x + box.width <= F64(width)
+  expect box.y >= max(tab.bounding_box(css(".panel")).y, 0.0)
+  expect box.y + box.height <= F64(height)
 }
 
 test "the tallest result is clear of the hotel and in view, on any desktop or upright phone" {

@@ -1,8 +1,9 @@
 import test_tabs { BrowserTab, css, open_tab, wait }
 import ./cabin { Guest }
 import ./game { Game }
+import ./helpers { moves_of }
 import ./page_helpers {
-  car_floors, mute, open_saved, open_with_friend, play_and_wait_for_reply, saved_race,
+  car_floors, mute, open_lesson, open_saved, open_with_friend, play_and_wait_for_reply, saved_race,
 }
 
 with test_tabs
@@ -22,6 +23,31 @@ test "the plan is listed and drawn, until it's switched off" {
   expect tab.attribute(css(".route path"), "d") == "M 706 328 L 706 208"
   tab.click("Show the page's plan")
   expect tab.count(css(".notebook li")) == 0 and tab.count(css(".route")) == 0
+}
+
+test "the plan and its switch outlast a lesson, and a reload switches it on again" {
+  legs: List<Text> = ["Ride B up to the roof, borrowing your move"]
+  tab = open_tab("/")
+  expect tab.texts(css(".notebook p"))
+    == ["Its guests' routes will show here, with any of your moves that they borrow."]
+  tab.visit("/#aaceS-1_be618440")
+  wait(1s)
+  expect saved_race(tab).moves == moves_of("B4 F>B") and tab.texts(css(".notebook li")) == legs
+  visit_a_lesson(tab)
+  expect tab.texts(css(".notebook li")) == legs and tab.count(css(".route")) == 1
+
+  tab.click("Show the page's plan")
+  visit_a_lesson(tab)
+  expect tab.count(css(".notebook li, .route")) == 0
+  tab.reload()
+  wait(1s)
+  expect tab.texts(css(".notebook li")) == legs and tab.count(css(".route")) == 1
+}
+
+fn visit_a_lesson(tab: BrowserTab) {
+  open_lesson(tab, 1)
+  tab.click("Back to my game")
+  wait(1s)
 }
 
 test "a plan goes as soon as it's out of date" {

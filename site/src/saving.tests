@@ -279,6 +279,28 @@ test "a game that another tab has saved wins over a move that couldn't be saved"
   }
 }
 
+test "an unsaved move goes if another tab moves and undoes, and is saved when it's made again" {
+  (tab, other) = (open_with_friend(), open_tab("/"))
+  tab.set_storage_full(true)
+  make_move(tab, "Drive A to floor 5")
+  expect tab.has_text(css("body"), "couldn't be saved")
+  tab.set_storage_full(false)
+  make_move(other, "Drive B to floor 4")
+  other.click("Undo")
+  wait(1s)
+  expect car_floors(tab) == [4.0, 0.0, 8.0, 8.0, 0.0, 4.0] and tab.count(css(".logbook")) == 0
+
+  make_move(tab, "Drive A to floor 5")
+  expect not tab.has_text(css("body"), "couldn't be saved")
+  for is_reloaded in [false, true] {
+    for each_tab in [tab, other] {
+      if is_reloaded { each_tab.reload() }
+      expect each_tab.is_visible("Moves so far (1)")
+      expect car_floors(each_tab) == [5.0, 0.0, 8.0, 8.0, 0.0, 3.0]
+    }
+  }
+}
+
 test "a save that an earlier visit wrote is still read, with every kind of move" {
   tab = open_tab("/")
   setup = `"setup":{"hotel":"orangery","first":"gold","skill":"manager"},"seed":1`

@@ -179,6 +179,24 @@ test "a bad link leaves the game or the lesson alone, and its notice waits for a
   expect notices(tab) == []
 }
 
+test "what's said of links stays until a person changes the game, and Undo doesn't bring it back" {
+  tab = open_with_friend()
+  for move in ["Drive A to floor 5", "Drive E to floor 2"] { make_move(tab, move) }
+  tab.click("Copy link")
+  tab.visit("/#hello")
+  expect tab.is_visible("Link copied.") and notices(tab) == refusal
+  for button in ["Hint", "New game", "Start", "Keep playing"] {
+    tab.click(button)
+    expect tab.is_visible("Link copied.") and notices(tab) == refusal
+  }
+
+  for button in ["Drive A to floor 4", "Undo"] {
+    tab.click(button)
+    wait(2s)
+    expect not tab.is_visible("Link copied.") and notices(tab) == []
+  }
+}
+
 // How the link comes to the browser's game. A tab that's asleep hasn't heard of that game.
 type Way = opened | pasted | pasted_asleep | pasted_in_lesson | pasted_over_question
 

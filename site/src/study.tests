@@ -114,3 +114,26 @@ test "no mix of moves, hints, Undo and lessons, at any moment, changes the saved
   tab.click("Back to my game")
   expect car_floors(tab) == [5.0, 4.0, 7.0, 6.0, 2.0, 3.0] and tab.is_visible("Moves so far (3)")
 }
+
+test "the scores and the headline name a lesson's players, and then the game's again" {
+  tab = open_with_friend()
+  mute(tab)
+  expect players(tab) == ["West wing", "East wing"]
+  open_lesson(tab, 5)
+  expect players(tab) == ["You", "Tutor"] and headline(tab) == "Your turn"
+  play_all(tab, ["Transfer from A to B"])
+  expect tab.texts(css(".news p")) == ["Jade: A takes the Rose cable, and B takes the Pearl cable."]
+  expect headline(tab) == "Jade holds out"
+  tab.click("Try again")
+  play_all(tab, ["Reconnect A and B", "Drive A to the roof"])
+  expect headline(tab) == "You win"
+  tab.click("Back to my game")
+  expect players(tab) == ["West wing", "East wing"] and headline(tab) == "Gold's turn"
+}
+
+// Who the scores say plays Gold, and who plays Jade.
+fn players(tab: BrowserTab) -> List<Text> {
+  tab.texts(css(".score.gold small")) + tab.texts(css(".score.jade small"))
+}
+
+fn headline(tab: BrowserTab) -> Text { tab.texts(css(".news strong")).join(" ") }
