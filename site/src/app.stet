@@ -223,7 +223,7 @@ view Panel() {
         and not session.is_in_lesson {
       <Notebook race={session.race} skill={skill}/>
     }
-    if not session.turns.is_empty() { <Logbook turns={session.turns}/> }
+    if not session.history.moves.is_empty() { <Logbook history={session.history}/> }
   </div>
 }
 

@@ -2,112 +2,107 @@
 import ./awards { Award }
 import ./forcing { best_defense, can_force, forces_win, winning_move }
 import ./game { Game, Move }
+import ./history { History }
 import ./lesson { Lesson }
-import ./race { Turn, position }
 
 pub type Verdict = solved | slipped
 
 // `is_helped` says whether Hint or Undo has been used.
 pub type Attempt {
   pub readonly lesson: Lesson,
-  pub readonly game: Game,
-  pub readonly turns: List<Turn> = [],
+  pub readonly history: History,
   pub readonly is_helped: Bool = false,
 }
-  // The turns lead from the lesson's start, by the game's rules.
-  claim position(@turns, @game, 0) == @lesson.start()
-  claim every index, turn in @turns {
-    turn.before.allows(turn.move)
-      and turn.before.after(turn.move) == position(@turns, @game, index + 1)
-  }
+  claim @history.positions[0] == @lesson.start()
   // Gold never makes more moves than the lesson gives it.
-  claim golds_moves(@turns) <= @lesson.length
+  claim golds_moves(@history) <= @lesson.length
 
-fn golds_moves(turns: [Turn]) -> Int { turns.count(turn => turn.before.turn == :gold) }
+fn golds_moves(history: History) -> Int { history.earlier().count(before => before.turn == :gold) }
 
 pub fn Attempt.new(lesson: Lesson) -> Attempt {
-  claim result.lesson == lesson and result.turns.is_empty() and not result.is_helped
+  claim result.lesson == lesson and result.history.moves.is_empty() and not result.is_helped
 
-  Attempt { lesson, game: lesson.start() }
+  Attempt { lesson, history: History(lesson.start()) }
 }
 
-pub fn Attempt.moves_left(self) -> Int { @lesson.length - golds_moves(@turns) }
+pub fn Attempt.game(self) -> read Game { @history.game() }
+
+pub fn Attempt.moves_left(self) -> Int { @lesson.length - golds_moves(@history) }
 
 // A slip isn't called until Jade has shown why.
 pub fn Attempt.verdict(self) -> Verdict? {
-  if @game.winner() is some(winner) {
+  if @game().winner() is some(winner) {
     return if winner == :gold { :solved } else { :slipped }
   }
 
-  if @game.turn == :gold and not forces_win(@game, @moves_left()) { :slipped } else { none }
+  if @game().turn == :gold and not forces_win(@game(), @moves_left()) { :slipped } else { none }
 }
 
 pub fn Attempt.moves(self) -> List<Move> {
   claim every move: Move {
-    result.has(move) == (@verdict() is none and @game.allows(move))
+    result.has(move) == (@verdict() is none and @game().allows(move))
   }
 
-  if @verdict() is none { @game.moves() } else { [] }
+  if @verdict() is none { @game().moves() } else { [] }
 }
 
 pub fn Attempt.reply(self) -> Move? {
-  if @game.turn == :gold or @game.winner() is not none { return none }
-  best_defense(@game, @moves_left())
+  if @game().turn == :gold or @game().winner() is not none { return none }
+  best_defense(@game(), @moves_left())
 }
 
 // Returns false, and changes nothing, if the move isn't on offer.
 pub fn Attempt.play(edit self, move: Move) -> Bool {
-  claim result == ((old self).verdict() is none and (old @game).allows(move))
-  claim if result { @game == (old @game).after(move) } else { identical(self, old self) }
+  claim result == ((old self).verdict() is none and (old self).game().allows(move))
+  claim if result { @game() == (old self).game().after(move) } else { identical(self, old self) }
   claim if result {
-    @moves_left() == (old self).moves_left() - Int((old @game).turn == :gold)
+    @moves_left() == (old self).moves_left() - Int((old self).game().turn == :gold)
   }
 
   claim @lesson == old @lesson and @is_helped == old @is_helped
 
   if not @moves().has(move) { return false }
-  @turns.push(Turn { before: @game, move })
-  @game = @game.after(move)
+  @history.add(move)
   true
 }
 
 // A move that keeps the win. Asking for one costs the star.
 pub fn Attempt.take_hint(edit self) -> Move? {
-  claim (result is not none) == (@game.turn == :gold and @verdict() is none)
+  claim (result is not none) == (@game().turn == :gold and @verdict() is none)
   claim if result is some(move) {
-    @game.allows(move) and can_force(@game.after(move), @moves_left() - 1)
+    @game().allows(move) and can_force(@game().after(move), @moves_left() - 1)
   }
 
   claim identical(self, Attempt { ..old self, is_helped: old @is_helped or result is not none })
 
-  if @game.turn == :jade or @verdict() is not none { return none }
+  if @game().turn == :jade or @verdict() is not none { return none }
   @is_helped = true
-  winning_move(@game, @moves_left())
+  winning_move(@game(), @moves_left())
 }
 
 // Takes back Gold's last move and Jade's reply to it, which costs the star.
 pub fn Attempt.undo(edit self) {
   claim @lesson == old @lesson
-  claim if (old @turns).is_empty() {
+  claim if (old @history).moves.is_empty() {
     identical(self, old self)
   } else {
     @is_helped
-      and @game.turn == :gold
-      and @turns == (old @turns)[..@turns.size]
+      and @game().turn == :gold
+      and (old @history).moves.starts_with(@history.moves)
+      and (old @history).positions.starts_with(@history.positions)
       and @moves_left() == (old self).moves_left() + 1
   }
 
-  index = @turns.find_last_where(turn => turn.before.turn == :gold) else return
-  @game = @turns[index].before
-  @turns.truncate(index)
+  index = @history.earlier().find_last_where(before => before.turn == :gold) else return
+  @history.take_back(index)
   @is_helped = true
 }
 
 pub fn Attempt.award(self) -> Award? {
-  claim (result is not none) == (@game.winner() == :gold)
-  claim (result == :star) == (@game.winner() == :gold and not @is_helped)
+  claim (result is not none) == (@game().winner() == :gold)
+  claim (result == :star) == (@game().winner() == :gold and not @is_helped)
 
-  if @game.winner() != :gold { return none }
+  if @game().winner() != :gold { return none }
   if @is_helped { :tick } else { :star }
 }
 
@@ -116,8 +111,8 @@ pub fn calls_just_the_slips(attempt: Attempt, move: Move) -> Bool {
   claim result
 
   var later = copy attempt
-  if attempt.game.turn == :jade or not later.play(move) { return true }
+  if attempt.game().turn == :jade or not later.play(move) { return true }
   if later.reply() is some(reply) and not later.play(reply) { return false }
   (later.verdict() == :slipped)
-    == not forces_win(attempt.game.after(move), attempt.moves_left() - 1)
+    == not forces_win(attempt.game().after(move), attempt.moves_left() - 1)
 }

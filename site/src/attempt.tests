@@ -5,16 +5,18 @@ import ./race { Race }
 // Makes these moves, whichever crew they belong to.
 fn tried(lesson: Lesson, codes: Str) -> Attempt {
   var attempt = Attempt(lesson)
-  for code in codes.split(' ') { expect attempt.play(move_from(attempt.game, code)) }
+  for code in codes.split(' ') { expect attempt.play(move_from(attempt.game(), code)) }
   attempt
 }
 
-fn reply_of(attempt: Attempt) -> Text? { attempt.reply().map(move => code_of(attempt.game, move)) }
+fn reply_of(attempt: Attempt) -> Text? {
+  attempt.reply().map(move => code_of(attempt.game(), move))
+}
 
 fn keeping_moves(attempt: Attempt) -> List<Text> {
   attempt.moves()
-    .filter(move => forces_win(attempt.game.after(move), attempt.moves_left() - 1))
-    .map(move => code_of(attempt.game, move))
+    .filter(move => forces_win(attempt.game().after(move), attempt.moves_left() - 1))
+    .map(move => code_of(attempt.game(), move))
     .sorted()
 }
 
@@ -25,7 +27,7 @@ test "in the long way, B6 comes too soon, and after B5 every reply leaves a win"
   before = tried(:the_long_way, "A>B A=B B5")
   expect before.moves().size == 9
   for move in before.moves() {
-    code = code_of(before.game, move)
+    code = code_of(before.game(), move)
     keeping: List<Text> = match code {
       "E2" => ["B6"]
       "D5" | "E>A" => ["B7"]
@@ -39,10 +41,10 @@ test "in the long way, B6 comes too soon, and after B5 every reply leaves a win"
 test "a star needs a win with no hint and no Undo, and a refused one of either is free" {
   var attempt = Attempt(:down_is_up)
   attempt.undo()
-  expect attempt.award() is none and attempt.play(move_from(attempt.game, "BL"))
+  expect attempt.award() is none and attempt.play(move_from(attempt.game(), "BL"))
   expect attempt.take_hint() is none and attempt.award() == :star
   attempt.undo()
-  expect attempt.play(move_from(attempt.game, "BL")) and attempt.award() == :tick
+  expect attempt.play(move_from(attempt.game(), "BL")) and attempt.award() == :tick
 
   attempt = Attempt(:down_is_up)
   hint = attempt.take_hint() else panic("there's no hint")
@@ -57,7 +59,7 @@ fn raced_on(race: Race, move: Move) -> Race {
 
 // How well Jade has done by a reply: 0 if Gold needs no more moves, and most if Jade has won.
 fn delay_of(race: Race, moves_left: Int) -> Int {
-  if race.game.winner() == :jade { return moves_left + 2 }
+  if race.game().winner() == :jade { return moves_left + 2 }
   var delay = 0
   while delay <= moves_left and not is_won_in_time(race, delay) { delay += 1 }
   delay
@@ -82,8 +84,8 @@ fn expect_every_line(attempt: Attempt, race: Race, moves_left: Int) {
       expect delay_of(model, moves_left - 1) == best and not model.is_drawn()
     }
 
-    expect later.game == model.game and (later.verdict() == :slipped) == not keeps_win
-    expect (later.verdict() == :solved) == (model.game.winner() == :gold)
+    expect later.game() == model.game() and (later.verdict() == :slipped) == not keeps_win
+    expect (later.verdict() == :solved) == (model.game().winner() == :gold)
     if later.verdict() is none {
       expect_every_line(later, model, moves_left - 1)
     } else {

@@ -28,12 +28,14 @@ pub view Fireworks(winner: Crew) {
 }
 
 pub view Result(race: Race, on.again, on.change_game) {
-  <section class="result {race.game.winner()?.name else "drawn"}" aria-label="Result">
+  <section class="result {race.game().winner()?.name else "drawn"}" aria-label="Result">
     <h2>{words.headline(race)}</h2>
-    if race.game.winner() is some(winner) {
+    if race.game().winner() is some(winner) {
       <Victory race={race} winner={winner}/>
     } else {
-      <p>"{race.game.score(:gold)} to {race.game.score(:jade)}, after {race.turns.size} moves"</p>
+      <p>
+        "{race.game().score(:gold)} to {race.game().score(:jade)}, after {race.history.moves.size} moves"
+      </p>
       <p>"The same position came up three times."</p>
     }
     <div class="row">
@@ -44,11 +46,11 @@ pub view Result(race: Race, on.again, on.change_game) {
 }
 
 view Victory(race: Race, winner: Crew) {
-  live turns = race.turns.count(turn => turn.before.turn == winner)
-  live score = "{race.game.score(winner)} guests to {race.game.score(winner.rival())}"
+  live turns = race.history.earlier().count(before => before.turn == winner)
+  live score = "{race.game().score(winner)} guests to {race.game().score(winner.rival())}"
 
   <p>"{@score}, in {@turns} turns"</p>
-  if race.game.score(winner.rival()) >= guests_to_win {
+  if race.game().score(winner.rival()) >= guests_to_win {
     <p>"Both crews' guests arrived together, so the driver wins."</p>
   }
 }
@@ -60,7 +62,7 @@ pub view LessonResult(attempt: Attempt, on.open: Lesson, on.list) {
   >
     if attempt.award() is some(award) {
       <h2>"Solved"</h2>
-      <p>"{attempt.game.score(:gold)} to {attempt.game.score(:jade)}, with a {award.name}"</p>
+      <p>"{attempt.game().score(:gold)} to {attempt.game().score(:jade)}, with a {award.name}"</p>
       <p>{why_it_worked(attempt.lesson)}</p>
       <div class="row">
         if attempt.lesson.next() is some(next) {

@@ -40,7 +40,8 @@ test "Play again keeps the rival that was chosen" {
 test "Try another game starts from the finished game's setup, and replaces it without asking" {
   tab = open_with_friend()
   mute(tab)
-  for turn in won_by_gold().turns { make_move(tab, words.command(turn.before, turn.move)) }
+  won = won_by_gold().history
+  for index, move in won.moves { make_move(tab, words.command(won.positions[index], move)) }
   tab.click("Try another game")
   for choice in ["The Meridian", "A friend", "Gold first"] { expect tab.is_checked(choice) }
   tab.click("Cancel")

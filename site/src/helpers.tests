@@ -79,9 +79,9 @@ pub fn race_to(lesson: Lesson) -> Race {
 
 // A slow model of a forced win. It plays by all of a race's rules, so a draw would spoil the win.
 pub fn is_won_in_time(race: Race, moves_left: Int) -> Bool {
-  if race.is_over() { return race.game.winner() == :gold }
+  if race.is_over() { return race.game().winner() == :gold }
 
-  is_golds_turn = race.game.turn == :gold
+  is_golds_turn = race.game().turn == :gold
   if is_golds_turn and moves_left == 0 { return false }
   for move in race.moves() {
     var next = copy race

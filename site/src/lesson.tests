@@ -5,7 +5,7 @@ test "each lesson can be won in its number of moves, and can't be forced in fewe
   set_time_limit(120s)
   lesson = each(Lesson.all)
   race = race_to(lesson)
-  expect race.game == lesson.start() and race.game.turn == :gold
+  expect race.game() == lesson.start() and race.game().turn == :gold
   expect is_won_in_time(race, lesson.length) and not is_won_in_time(race, lesson.length - 1)
 }
 

@@ -19,9 +19,9 @@ pub const max_moves = 2000
 const max_extras = 33
 
 pub fn write(race: Race) -> Text {
-  proved require race.turns.size <= max_moves
+  proved require race.history.moves.size <= max_moves
   claim never panics
-  claim result.size <= race.turns.size + 33
+  claim result.size <= race.history.moves.size + 33
   claim every byte in result.bytes { byte is 'a'..='z' | 'A'..='Z' | '0'..='9' | '-' | '_' }
 
   // Its one "_" is just before the checksum.
@@ -33,21 +33,21 @@ pub fn write(race: Race) -> Text {
 }
 
 fn spell(race: Race) -> Text {
-  claim result.size == race.turns.size + 3
+  claim result.size == race.history.moves.size + 3
   claim every byte in result.bytes { byte is 'a'..='z' | 'A'..='Z' }
   claim choice_at(result[0], Hotel.all) == race.setup.hotel
   claim choice_at(result[1], Crew.all) == race.setup.first
   claim choice_at(result[2], rivals) == some(race.setup.skill)
-  claim every index, turn in race.turns { choice_at(result[index + 3], every_move) == turn.move }
+  claim every index, move in race.history.moves { choice_at(result[index + 3], every_move) == move }
 
   var text = ""
   text.push(letter_for(race.setup.hotel, Hotel.all))
   text.push(letter_for(race.setup.first, Crew.all))
   text.push(letter_for(race.setup.skill, rivals))
-  for done, turn in race.turns {
+  for done, move in race.history.moves {
     invariant text.size == done + 3
 
-    text.push(letter_for(turn.move, every_move))
+    text.push(letter_for(move, every_move))
   }
 
   text
@@ -64,7 +64,7 @@ fn letter_for<T: Copy + Equal>(choice: T, choices: [T]) -> Ascii {
 // very text. That refuses a forbidden move, a lost end and a wrong checksum alike.
 pub fn read(text: Str) -> Race? {
   claim never panics
-  claim if result is some(race) { race.turns.size <= 2000 and write(race) == text }
+  claim if result is some(race) { race.history.moves.size <= 2000 and write(race) == text }
 
   // However long the text, the work that's done on it is bounded.
   claim before parse(parsed) { parsed.size <= 2033 }
@@ -97,7 +97,7 @@ fn choice_at<T: Copy>(letter: u8, choices: [T]) -> T? {
 
 // A link opens the very race that it was copied from: its setup, seed, position and past.
 pub proof fn link_gives_the_race_back(race: Race) {
-  require race.turns.size <= 2000
+  require race.history.moves.size <= 2000
   claim read(write(race)) == race
 
   prove write(race).cut('_').0 == "{spell(race)}-{race.seed}"
@@ -109,7 +109,7 @@ pub proof fn link_gives_the_race_back(race: Race) {
 
 // A link that has lost its end never opens, as its own race or as any other.
 pub proof fn lost_end_is_refused(race: Race, text: Str) {
-  require race.turns.size <= 2000
+  require race.history.moves.size <= 2000
   require text.size < write(race).size and write(race).starts_with(text)
   claim read(text) is none
 }

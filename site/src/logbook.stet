@@ -1,13 +1,13 @@
 // Every move so far, with the latest at the top.
-import ./race { Turn }
+import ./history { History }
 import ./words
 
-pub view Logbook(turns: [Turn]) {
+pub view Logbook(history: History) {
   <details class="logbook">
-    <summary>"Moves so far ({turns.size})"</summary>
+    <summary>"Moves so far ({history.moves.size})"</summary>
     <ol reversed>
-      for index in reverse 0..turns.size {
-        turn = turns.get(index) else continue
+      for index in reverse 0..history.moves.size {
+        turn = history.turn(index) else continue
         <li class={turn.before.turn.name}>
           <b>{turn.before.turn.title}</b> ": {words.outcome(turn.before, turn.move)}"
         </li>

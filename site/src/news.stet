@@ -20,7 +20,7 @@ pub view News() {
         words.preview(session.race, move)
       }
       <p class="preview">"{lead}: {preview}"</p>
-    } else if session.turns.last() is some(turn) {
+    } else if session.history.last_turn() is some(turn) {
       <p>"{turn.before.turn.title}: {words.outcome(turn.before, turn.move)}"</p>
     } else if study.current is some(attempt) {
       <p>"Win in {attempt.lesson.length.with_noun("move", "moves")}, whatever Jade does."</p>

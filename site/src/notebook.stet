@@ -17,7 +17,9 @@ task make_plan {
   restart on session.race
 
   @plan = :pending
-  if session.race.setup.skill is none or session.is_pages_turn or session.race.turns.is_empty() {
+  if session.race.setup.skill is none
+      or session.is_pages_turn
+      or session.race.history.moves.is_empty() {
     return
   }
 
@@ -40,7 +42,7 @@ pub view Notebook(race: Race, skill: Skill) {
     if @is_open {
       <Check race={race}/>
       match @plan {
-        :pending => if race.turns.is_empty() {
+        :pending => if race.history.moves.is_empty() {
           <p>"Its guests' routes will show here, with any of your moves that they borrow."</p>
         }
         :no_way => <p>"It sees no quick way to the roof just now."</p>
@@ -51,7 +53,7 @@ pub view Notebook(race: Race, skill: Skill) {
 }
 
 view Check(race: Race) {
-  turn = race.turns.last() else return
+  turn = race.history.last_turn() else return
 
   if race.is_person(turn.before.turn) { return }
 
@@ -63,7 +65,7 @@ view Check(race: Race) {
 }
 
 view Itinerary(race: Race, trip: Journey) {
-  if race.game.car_with(trip.guest) is some(car) {
+  if race.game().car_with(trip.guest) is some(car) {
     <p class="traveler">"It plans for its guest in {words.letter(car)} to:"</p>
   } else {
     <p class="traveler">"It plans for a guest from the lobby to:"</p>

@@ -129,7 +129,7 @@ test "the hint, the concierge and the manager draw a game that they'd otherwise 
     expect if move == :drive(:iris, -2) {
       next.is_drawn()
     } else {
-      can_force_win(next.game, :gold, 1)
+      can_force_win(next.game(), :gold, 1)
     }
   }
 

@@ -119,8 +119,8 @@ pub proof fn says_what_a_position_is(first: Game, second: Game) {
 
 // A game ends just at three guests or a position's third time, and no move follows.
 pub proof fn says_when_a_game_ends(race: Race, move: Move) {
-  spec times = race.positions().count(position => is_same_position(position, race.game))
+  spec times = race.history.positions.count(position => is_same_position(position, race.game()))
   claim race.is_drawn() == (times >= 3)
-  claim race.is_over() == (times >= 3 or any crew: Crew { race.game.score(crew) >= 3 })
-  claim race.allows(move) == (not race.is_over() and is_legal(race.game, move))
+  claim race.is_over() == (times >= 3 or any crew: Crew { race.game().score(crew) >= 3 })
+  claim race.allows(move) == (not race.is_over() and is_legal(race.game(), move))
 }

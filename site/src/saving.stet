@@ -2,7 +2,7 @@
 // rules, so nothing that's been saved can put the hotel in a state that the rules forbid.
 import json { Json }
 import ./game { Move }
-import ./race { Race, Setup, position }
+import ./race { Race, Setup }
 
 // The page's reply may save over a damaged save before anyone has seen the notice, so it passes on
 // what was lost as `earlier_loss`.
@@ -11,20 +11,22 @@ pub data SavedRace { setup: Setup, seed: Int, moves: List<Move>, earlier_loss: L
 pub SavedRace is Json
 
 pub fn pack(race: Race) -> SavedRace {
-  SavedRace { setup: race.setup, seed: race.seed, moves: race.turns.map(turn => turn.move) }
+  SavedRace { setup: race.setup, seed: race.seed, moves: race.history.moves }
 }
 
 // It stops at the first move that isn't allowed, which may be one that follows a draw.
 pub fn unpack(saved: SavedRace) -> Race {
   claim never panics
   claim result.setup == saved.setup and result.seed == saved.seed
-  claim result.turns.size <= saved.moves.size
-  claim every index, turn in result.turns { turn.move == saved.moves[index] }
-  claim if saved.moves.get(result.turns.size) is some(move) { not result.allows(move) }
+  claim result.history.moves.size <= saved.moves.size
+  claim every index, move in result.history.moves { move == saved.moves[index] }
+  claim if saved.moves.get(result.history.moves.size) is some(move) { not result.allows(move) }
 
   var race = Race(saved.setup, saved.seed)
   for done, move in saved.moves {
-    invariant race.setup == saved.setup and race.seed == saved.seed and race.turns.size == done
+    invariant race.setup == saved.setup
+      and race.seed == saved.seed
+      and race.history.moves.size == done
 
     if not race.play(move) { break }
   }
@@ -38,8 +40,8 @@ pub type Loss = cut_short(moves_kept: Int) | unreadable
 pub Loss is Json
 
 pub fn loss_from(saved: SavedRace, opened: Race) -> Loss? {
-  if opened.turns.size < saved.moves.size {
-    :cut_short(opened.turns.size)
+  if opened.history.moves.size < saved.moves.size {
+    :cut_short(opened.history.moves.size)
   } else {
     saved.earlier_loss
   }
@@ -55,20 +57,19 @@ pub proof fn reload_gives_the_race_back(race: Race) {
   claim unpack(pack(race)) == race
 
   spec again = unpack(pack(race))
-  prove every count in 0..=again.turns.size {
-    position(again.turns, again.game, count) == position(race.turns, race.game, count)
+  prove every count in 0..=again.history.moves.size {
+    again.history.positions[count] == race.history.positions[count]
   } by {
     same_moves_give_same_game(race, again, count)
   }
-
-  prove every index, turn in again.turns { turn == race.turns[index] }
 }
 
 proof fn same_moves_give_same_game(race: Race, again: Race, count: Int) {
-  require again.setup == race.setup and 0 <= count <= again.turns.size <= race.turns.size
-  require every index, turn in again.turns { turn.move == race.turns[index].move }
+  require again.setup == race.setup
+    and 0 <= count <= again.history.moves.size <= race.history.moves.size
+  require every index, move in again.history.moves { move == race.history.moves[index] }
 
-  claim position(again.turns, again.game, count) == position(race.turns, race.game, count)
+  claim again.history.positions[count] == race.history.positions[count]
 
   if count > 0 { same_moves_give_same_game(race, again, count - 1) }
 }

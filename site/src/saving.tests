@@ -84,8 +84,8 @@ fn expect_race(tab: BrowserTab, race: Race) {
 }
 
 fn expect_shown(tab: BrowserTab, race: Race) {
-  expect tab.attribute(css(".board"), "aria-label") == words.description(race.game)
-  expect car_floors(tab) == cars.map(car => F64(race.game.floor(car)))
+  expect tab.attribute(css(".board"), "aria-label") == words.description(race.game())
+  expect car_floors(tab) == cars.map(car => F64(race.game().floor(car)))
 }
 
 test "any mix of moves, Undo, reloads and new games in three tabs makes one game" {
@@ -110,7 +110,7 @@ test "any mix of moves, Undo, reloads and new games in three tabs makes one game
       }
       else => {
         move = moves[rng.below(moves.size)]
-        tab.click(words.command(race.game, move))
+        tab.click(words.command(race.game(), move))
         _ = race.play(move)
         if race.reply() is some(reply) { _ = race.play(reply) }
       }
@@ -152,7 +152,7 @@ test "as storage fills and empties, each tab shows the newest save and its own m
       }
       else => {
         move = moves[rng.below(moves.size)]
-        tab.click(words.command(before.game, move))
+        tab.click(words.command(before.game(), move))
         _ = shown[index].play(move)
       }
     }

@@ -8,7 +8,7 @@ import ./game { Move }
 import ./lesson { Lesson }
 import ./other_tabs
 import ./pose { Keyframe }
-import ./race { Race, Setup, Turn }
+import ./race { Race, Setup }
 import ./saving
 import ./stage
 import ./study
@@ -47,10 +47,10 @@ var is_following = false
 
 // While a lesson is open, these are about the lesson, and the race is set aside.
 pub live is_in_lesson = study.current is not none
-pub live game = study.current?.game else @race.game
-pub live turns: List<Turn> = study.current?.turns else @race.turns
+pub live history = study.current?.history else @race.history
+pub live game = @history.game()
 pub live is_over = if @is_in_lesson { study.verdict is not none } else { @race.is_over() }
-pub live can_undo = if @is_in_lesson { not @turns.is_empty() } else { @race.can_undo() }
+pub live can_undo = if @is_in_lesson { not @history.moves.is_empty() } else { @race.can_undo() }
 
 fn is_person(crew: Crew) -> Bool {
   if @is_in_lesson { crew == :gold } else { @race.is_person(crew) }
@@ -59,12 +59,8 @@ fn is_person(crew: Crew) -> Bool {
 pub live is_pages_turn = not @is_over and not is_person(@game.turn)
 
 // All that people have chosen and played. A reply of the page's doesn't change it.
-pub live doings = (
-  study.current?.lesson,
-  @race.setup,
-  @race.seed,
-  @turns.filter(turn => is_person(turn.before.turn)).map(turn => turn.move),
-)
+pub live doings =
+  (study.current?.lesson, @race.setup, @race.seed, @history.moves_by(crew => is_person(crew)))
 
 // The result isn't announced until the picture has come to rest.
 pub live shows_result = @is_over and not stage.is_moving

@@ -26,7 +26,7 @@ action copy_link() {
 }
 
 fn put_link(race: Race) -> Copying {
-  if race.turns.size > link.max_moves { return :too_long }
+  if race.history.moves.size > link.max_moves { return :too_long }
   address = "{window.origin}{@page_address}#{link.write(race)}"
   if await Copier.put(address) == :copied { :copied } else { :refused(address) }
 }

@@ -218,7 +218,7 @@ test "a link replaces an unfinished game only once it's been given up" {
   expect saved_race(tab) == pack(kept) and tab.address() == "/"
   expect tab.count(css("dialog, .brief")) == 0 and notices(tab) == []
   for each_tab in [first, tab] {
-    expect each_tab.is_visible("Moves so far ({kept.turns.size})")
+    expect each_tab.is_visible("Moves so far ({kept.history.moves.size})")
   }
 }
 
@@ -278,7 +278,7 @@ test "a game can be copied up to 2,000 moves, and a longer one is still saved" {
   address = copy_from(tab)
   expect open_tab(address, browser: "fresh").is_visible("Moves so far (2000)")
 
-  make_move(tab, words.command(race.turns[2000].before, race.turns[2000].move))
+  make_move(tab, words.command(race.history.positions[2000], race.history.moves[2000]))
   tab.set_clipboard("milk")
   tab.click("Copy link")
   expect tab.texts(css(".sharing [role=status]")) == ["This game is too long for a link."]

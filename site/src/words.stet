@@ -49,7 +49,7 @@ pub fn outcome(game: Game, move: Move) -> Text {
 
 // What a move would do, if it were made now.
 pub fn preview(race: Race, move: Move) -> Text {
-  outcome(race.game, move) + if race.would_draw(move) { " This draws the game." } else { "" }
+  outcome(race.game(), move) + if race.would_draw(move) { " This draws the game." } else { "" }
 }
 
 fn travel(before: Game, after: Game, car: Car) -> Text {
@@ -86,8 +86,8 @@ pub fn gearing(rigging: Rigging, car: Car) -> Text {
 // Whose turn it is, or how the game has ended.
 pub fn headline(race: Race) -> Text {
   if race.is_drawn() { return "Drawn game" }
-  crew = race.game.winner() else race.game.turn
-  is_over = race.game.winner() is not none
+  crew = race.game().winner() else race.game().turn
+  is_over = race.game().winner() is not none
   skill = race.setup.skill
     else return if is_over { "{crew.title} wins" } else { "{crew.title}'s turn" }
   if race.is_person(crew) {
