@@ -79,7 +79,7 @@ fn perform(action: Action) {
     :help => @is_helping = true
     :let_go => {}
     :lessons => {
-      study.catch_up()
+      study.look_again()
       @is_listing_lessons = true
     }
     :new_game => {

@@ -1,5 +1,4 @@
 // The race or the lesson that's on the screen, and what people and the page do to it.
-import json
 import storage
 import widgets/dialog
 import ./bell
@@ -21,25 +20,22 @@ const pause_for_another_tab = 3s
 
 const save_key = "race"
 
-live save = storage.slot(save_key, saving.SavedRace { setup: Setup {}, seed: 0, moves: [] })
+live slot = storage.slot(save_key, saving.SavedRace { setup: Setup {}, seed: 0, moves: [] })
+live shared = other_tabs.shared_save(save_key, @slot, on.outside_change: follow_another_tab())
 
-// A slot whose save has failed no longer takes other tabs' saves, so those are read from storage.
-live watcher = storage.watch(save_key, on.outside_change: follow_another_tab())
-
-// The save as this tab last saw it. Any other text was saved by another tab.
-var known_text: Text? = Storage.get(:local, save_key)
-
-pub var race: Race = if @save.found is some(saved) {
-  saving.unpack(saved)
+pub var race: Race = if @shared.found is some(found) {
+  saving.unpack(found)
 } else {
   new_race(Setup {})
 }
 
 // What couldn't be opened of the save, until a person next changes the race.
-pub var loss: saving.Loss? = if @save.is_unreadable {
+pub var loss: saving.Loss? = if @shared.is_unreadable {
   :unreadable
+} else if @shared.found is some(found) {
+  saving.loss_from(found, @race)
 } else {
-  saving.loss_from(@save.value, @race)
+  none
 }
 
 // Whether the latest change to the race was made in another tab.
@@ -112,42 +108,31 @@ fn new_race(setup: Setup) -> Race { Race(setup, Random.below(1_000_000)) }
 fn note_change(is_by_person: Bool = true) {
   if is_by_person { @loss = none }
   @is_following = false
-  @save.set(saving.SavedRace { ..saving.pack(@race), earlier_loss: @loss })
-  @known_text = Storage.get(:local, save_key)
+  _ = @shared.set(saving.SavedRace { ..saving.pack(@race), earlier_loss: @loss })
 }
 
 // Takes up a race that another tab has saved, in place of any moves that this one couldn't save.
 fn follow_another_tab() {
-  text = Storage.get(:local, save_key)
-  if text == @known_text { return }
-  @known_text = text
-  saved = json.try_decode<saving.SavedRace>(text else return) else return
-  @race = saving.unpack(saved)
-  @loss = saving.loss_from(saved, @race)
+  found = @shared.found else return
+  @race = saving.unpack(found)
+  @loss = saving.loss_from(found, @race)
   @is_following = true
   if @is_in_lesson { return }
   drop_previews()
   settle()
 }
 
-// A tab that's asleep or busy may not hear of a save. This takes up any such save, and a move or an
-// Undo that was meant for the old race then has to be dropped, or it would erase the new one.
-fn catch_up() {
-  await other_tabs.hear()
-  follow_another_tab()
-}
-
 pub action start(setup: Setup) {
   skip if running
 
   // It's the saved race that would be lost, even if this tab has slept through its moves.
-  await catch_up()
+  await @shared.catch_up()
   if await may_replace_race() { replace_race(new_race(setup)) }
 }
 
 // Makes a race that came by a link this browser's own, unless a person would rather keep theirs.
 pub fn adopt(linked: Race) {
-  await catch_up()
+  await @shared.catch_up()
   if linked != @race and await may_replace_race() { replace_race(linked) }
 }
 
@@ -164,7 +149,7 @@ fn may_replace_race() -> Bool {
 
     if not is_given_up { return false }
     given_up = copy @doings
-    await catch_up()
+    await @shared.catch_up()
     if @doings == given_up { break }
   }
 
@@ -185,7 +170,7 @@ pub fn open_lesson(lesson: Lesson) {
 
 pub fn back_to_race() {
   study.close()
-  follow_another_tab()
+  @shared.look_again()
   show_afresh()
 }
 
@@ -209,7 +194,7 @@ fn make(move: Move) {
     if not study.play(move) { return }
   } else {
     shown = copy @race
-    await catch_up()
+    await @shared.catch_up()
     if study.is_open() or @race != shown or not @race.play(move) { return }
     note_change(is_by_person: @race.is_person(before.turn))
   }
@@ -226,7 +211,7 @@ pub action undo() {
     study.undo()
   } else {
     shown = copy @race
-    await catch_up()
+    await @shared.catch_up()
 
     // This tab's own change doesn't cancel it, so two quick presses both count.
     if study.is_open() or (@is_following and @race != shown) or not @can_undo { return }

@@ -9,14 +9,12 @@ import ./other_tabs
 
 const save_key = "lessons"
 
-// A slot whose save has failed no longer takes other tabs' saves, so one slot saves and another
-// reads.
-live writer = storage.slot(save_key, Awards())
-live reader = storage.slot(save_key, Awards())
+live slot = storage.slot(save_key, Awards())
+live shared = other_tabs.shared_save(save_key, @slot)
 
 var unsaved = Awards()
 
-pub live earned: Awards = @reader.value.joined(@unsaved)
+pub live earned: Awards = (@shared.found else Awards()).joined(@unsaved)
 
 pub var current: Attempt? = none
 
@@ -41,19 +39,15 @@ action record(lesson: Lesson, award: Award) {
   overlap if running
 
   @unsaved.add(lesson, award)
-  await other_tabs.hear()
+  await @shared.catch_up()
   save()
 }
 
-// This adds to the newest save, and not to what this tab has seen, which may lack another's awards.
 fn save() {
-  catch_up()
-  @writer.set(@earned)
-  if not @writer.has_failed { @unsaved = Awards() }
+  if @shared.set(@earned) { @unsaved = Awards() }
 }
 
-// A tab that's asleep may not hear of another's awards.
-pub fn catch_up() { @reader.read_again() }
+pub fn look_again() { @shared.look_again() }
 
 pub fn take_hint() -> Move? {
   edit attempt = @current else return none
