@@ -23,6 +23,7 @@ import ./other_tabs
 import ./race { Race }
 import ./scores { Scores }
 import ./session
+import ./shared_race
 import ./sharing { CopyLink }
 import ./speaker { BrowserSpeaker, Speaker }
 import ./stage
@@ -37,16 +38,16 @@ claim never uses opponent.choose except [Race.reply, Race.plan, session.hint]
 claim never uses journey.plan except [Race.plan]
 
 // A race is replaced only by code that has found it not to be at stake, or has had it given up.
-claim before session.replace_race(_) {
+claim before shared_race.replace_with(_) {
   Race.is_at_stake returned false or dialog.confirm returned true
 }
 
 // The game is saved only by code that has found no lesson to be open, or has closed it.
-claim before session.note_change(_) { study.is_open returned false or study.close called }
-claim never uses Storage.set except [session.note_change, study.save, bell.BellSwitch]
+claim before shared_race.save(_) { study.is_open returned false or study.close called }
+claim never uses Storage.set except [shared_race.save, study.save, bell.BellSwitch]
 
 // The game and the awards are saved only by code that has waited to hear the other tabs.
-claim before session.note_change(_) { other_tabs.hear returned _ }
+claim before shared_race.save(_) { other_tabs.hear returned _ }
 claim before study.save() { other_tabs.hear returned _ }
 
 // Only the picture rings the bell.
@@ -164,7 +165,7 @@ view Page() {
       <Panel/>
       if @is_setting_up {
         <NewGame
-          current={session.race.setup}
+          current={shared_race.race.setup}
           on.start={
             session.start(value)
             @is_setting_up = false
@@ -200,28 +201,28 @@ view Panel() {
     } else {
       if session.shows_result {
         <Result
-          race={session.race}
-          on.again={session.start(session.race.setup)}
+          race={shared_race.race}
+          on.again={session.start(shared_race.race.setup)}
           on.change_game={perform(:new_game)}
         />
       }
-      if session.loss is some(loss) {
+      if shared_race.loss is some(loss) {
         <p class="alert warning" role="alert">{words.notice(loss)}</p>
       }
     }
     <Scores
       game={session.game}
       is_over={session.is_over}
-      rival={if session.is_in_lesson { "Tutor" } else { session.race.setup.skill?.title }}
+      rival={if session.is_in_lesson { "Tutor" } else { shared_race.race.setup.skill?.title }}
     />
     <News/>
     if not session.is_over { <Controls game={session.game}/> }
     <Toolbar/>
     if not session.is_in_lesson { <CopyLink/> }
-    if session.race.setup.skill is some(skill)
+    if shared_race.race.setup.skill is some(skill)
         and not session.is_over
         and not session.is_in_lesson {
-      <Notebook race={session.race} skill={skill}/>
+      <Notebook race={shared_race.race} skill={skill}/>
     }
     if not session.history.moves.is_empty() { <Logbook history={session.history}/> }
   </div>

@@ -1,5 +1,6 @@
 // Says whose turn it is, and what has just happened.
 import ./session
+import ./shared_race
 import ./study
 import ./words
 
@@ -9,7 +10,7 @@ pub view News() {
       if session.is_in_lesson {
         {words.lesson_headline(session.game, session.is_over)}
       } else {
-        {words.headline(session.race)}
+        {words.headline(shared_race.race)}
       }
     </strong>
     if session.aimed is some(move) {
@@ -17,7 +18,7 @@ pub view News() {
       preview = if session.is_in_lesson {
         words.outcome(session.game, move)
       } else {
-        words.preview(session.race, move)
+        words.preview(shared_race.race, move)
       }
       <p class="preview">"{lead}: {preview}"</p>
     } else if session.history.last_turn() is some(turn) {

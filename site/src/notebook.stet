@@ -4,6 +4,7 @@ import ./layout { car_center }
 import ./opponent { Skill }
 import ./race { Race }
 import ./session
+import ./shared_race
 import ./stage
 import ./words
 
@@ -14,18 +15,18 @@ var is_open = true
 
 task make_plan {
   run while @is_open and not session.is_in_lesson
-  restart on session.race
+  restart on shared_race.race
 
   @plan = :pending
-  if session.race.setup.skill is none
+  if shared_race.race.setup.skill is none
       or session.is_pages_turn
-      or session.race.history.moves.is_empty() {
+      or shared_race.race.history.moves.is_empty() {
     return
   }
 
   // Planning can take a moment, which would show as a stutter in a moving car.
   while stage.is_moving { await sleep(50ms) }
-  @plan = if session.race.plan() is some(trip) { :found(trip) } else { :no_way }
+  @plan = if shared_race.race.plan() is some(trip) { :found(trip) } else { :no_way }
 }
 
 pub view Notebook(race: Race, skill: Skill) {

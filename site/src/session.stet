@@ -1,62 +1,52 @@
 // The race or the lesson that's on the screen, and what people and the page do to it.
-import storage
-import widgets/dialog
 import ./bell
 import ./building { Crew }
 import ./game { Move }
+import ./giving_up
 import ./lesson { Lesson }
-import ./other_tabs
 import ./pose { Keyframe }
 import ./race { Race, Setup }
-import ./saving
+import ./shared_race { Tab }
 import ./stage
 import ./study
 
-// The page could answer at once, but then its move would run into yours.
-const pause_before_reply = 450ms
-
-// The tab that moved gets to reply first. Another does only if that one has been hidden or closed.
-const pause_for_another_tab = 3s
-
-const save_key = "race"
-
-live slot = storage.slot(save_key, saving.SavedRace { setup: Setup {}, seed: 0, moves: [] })
-live shared = other_tabs.shared_save(save_key, @slot, on.outside_change: follow_another_tab())
-
-pub var race: Race = if @shared.found is some(found) {
-  saving.unpack(found)
-} else {
-  new_race(Setup {})
+// The page could answer at once, but then its move would run into yours. The tab that moved gets to
+// reply first, and another does only if that one has been hidden or closed.
+table pause_before_reply(mover: Tab) -> Duration {
+  :this_tab    => 450ms
+  :another_tab => 3s
 }
-
-// What couldn't be opened of the save, until a person next changes the race.
-pub var loss: saving.Loss? = if @shared.is_unreadable {
-  :unreadable
-} else if @shared.found is some(found) {
-  saving.loss_from(found, @race)
-} else {
-  none
-}
-
-// Whether the latest change to the race was made in another tab.
-var is_following = false
 
 // While a lesson is open, these are about the lesson, and the race is set aside.
 pub live is_in_lesson = study.current is not none
-pub live history = study.current?.history else @race.history
+pub live history = study.current?.history else shared_race.race.history
 pub live game = @history.game()
-pub live is_over = if @is_in_lesson { study.verdict is not none } else { @race.is_over() }
-pub live can_undo = if @is_in_lesson { not @history.moves.is_empty() } else { @race.can_undo() }
+
+pub live is_over = if @is_in_lesson {
+  study.verdict is not none
+} else {
+  shared_race.race.is_over()
+}
+
+pub live can_undo = if @is_in_lesson {
+  not @history.moves.is_empty()
+} else {
+  shared_race.race.can_undo()
+}
 
 fn is_person(crew: Crew) -> Bool {
-  if @is_in_lesson { crew == :gold } else { @race.is_person(crew) }
+  if @is_in_lesson { crew == :gold } else { shared_race.race.is_person(crew) }
 }
 
 pub live is_pages_turn = not @is_over and not is_person(@game.turn)
 
 // All that people have chosen and played. A reply of the page's doesn't change it.
-pub live doings =
-  (study.current?.lesson, @race.setup, @race.seed, @history.moves_by(crew => is_person(crew)))
+pub live doings = (
+  study.current?.lesson,
+  shared_race.race.setup,
+  shared_race.race.seed,
+  @history.moves_by(crew => is_person(crew)),
+)
 
 // The result isn't announced until the picture has come to rest.
 pub live shows_result = @is_over and not stage.is_moving
@@ -66,7 +56,7 @@ pub live champion: Crew? = if @shows_result { @game.winner() } else { none }
 pub live choices: List<Move> = if stage.is_moving or @is_pages_turn {
   []
 } else {
-  study.current?.moves() else @race.moves()
+  study.current?.moves() else shared_race.race.moves()
 }
 
 // The move that the pointer or the focus is on.
@@ -100,66 +90,25 @@ fn drop_previews() {
 pub fn hint() {
   if @choices.is_empty() { return }
   drop_previews()
-  @hinted = if study.is_open() { study.take_hint() } else { @race.hint() }
-}
-
-fn new_race(setup: Setup) -> Race { Race(setup, Random.below(1_000_000)) }
-
-fn note_change(is_by_person: Bool = true) {
-  if is_by_person { @loss = none }
-  @is_following = false
-  _ = @shared.set(saving.SavedRace { ..saving.pack(@race), earlier_loss: @loss })
-}
-
-// Takes up a race that another tab has saved, in place of any moves that this one couldn't save.
-fn follow_another_tab() {
-  found = @shared.found else return
-  @race = saving.unpack(found)
-  @loss = saving.loss_from(found, @race)
-  @is_following = true
-  if @is_in_lesson { return }
-  drop_previews()
-  settle()
+  @hinted = if study.is_open() { study.take_hint() } else { shared_race.race.hint() }
 }
 
 pub action start(setup: Setup) {
   skip if running
 
   // It's the saved race that would be lost, even if this tab has slept through its moves.
-  await @shared.catch_up()
-  if await may_replace_race() { replace_race(new_race(setup)) }
+  await shared_race.catch_up()
+  if await giving_up.may_replace_race() { replace_race(shared_race.new_race(setup)) }
 }
 
 // Makes a race that came by a link this browser's own, unless a person would rather keep theirs.
 pub fn adopt(linked: Race) {
-  await @shared.catch_up()
-  if linked != @race and await may_replace_race() { replace_race(linked) }
-}
-
-// A yes is about the race that was on the screen. If a person has changed that in another tab,
-// it asks again.
-fn may_replace_race() -> Bool {
-  while @race.is_at_stake() {
-    is_given_up = await dialog.confirm(
-      "Give up this game?",
-      accept: "Give it up",
-      decline: "Keep playing",
-      is_destructive: true,
-    )
-
-    if not is_given_up { return false }
-    given_up = copy @doings
-    await @shared.catch_up()
-    if @doings == given_up { break }
-  }
-
-  true
+  await shared_race.catch_up()
+  if linked != shared_race.race and await giving_up.may_replace_race() { replace_race(linked) }
 }
 
 fn replace_race(next: Race) {
-  study.close()
-  @race = next
-  note_change()
+  shared_race.replace_with(next)
   show_afresh()
 }
 
@@ -170,7 +119,7 @@ pub fn open_lesson(lesson: Lesson) {
 
 pub fn back_to_race() {
   study.close()
-  @shared.look_again()
+  shared_race.look_again()
   show_afresh()
 }
 
@@ -187,16 +136,12 @@ pub action play(move: Move) {
 }
 
 fn make(move: Move) {
-  before = copy @game
-  keyframes = pose.keyframes(before, move)
+  keyframes = pose.keyframes(@game, move)
   if keyframes.any(keyframe => not keyframe.arrivals.is_empty()) { bell.get_ready() }
   if study.is_open() {
     if not study.play(move) { return }
   } else {
-    shown = copy @race
-    await @shared.catch_up()
-    if study.is_open() or @race != shown or not @race.play(move) { return }
-    note_change(is_by_person: @race.is_person(before.turn))
+    if not await shared_race.play(move) { return }
   }
 
   drop_previews()
@@ -210,15 +155,14 @@ pub action undo() {
     if not @can_undo { return }
     study.undo()
   } else {
-    shown = copy @race
-    await @shared.catch_up()
-
-    // This tab's own change doesn't cancel it, so two quick presses both count.
-    if study.is_open() or (@is_following and @race != shown) or not @can_undo { return }
-    @race.undo()
-    note_change()
+    if not await shared_race.undo() { return }
   }
 
+  show_change()
+}
+
+// Shows a change that isn't played out as a move: an Undo, or whatever another tab has done.
+pub fn show_change() {
   drop_previews()
   settle()
 }
@@ -234,16 +178,16 @@ task show_first_position { stage.jump_to(pose.at_rest(@game)) }
 
 task reply {
   run while @is_pages_turn and not stage.is_moving and not @is_in_lesson
-  restart on @race
+  restart on shared_race.race
 
-  await sleep(if @is_following { pause_for_another_tab } else { pause_before_reply })
-  await make(@race.reply() else return)
+  await sleep(pause_before_reply(shared_race.last_changed_in))
+  await make(shared_race.race.reply() else return)
 }
 
 task reply_in_lesson {
   run while @is_pages_turn and not stage.is_moving and @is_in_lesson
   restart on study.current
 
-  await sleep(pause_before_reply)
+  await sleep(pause_before_reply(:this_tab))
   await make(study.current?.reply() else return)
 }

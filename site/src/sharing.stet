@@ -6,6 +6,7 @@ import ./copier { Copier }
 import ./link
 import ./race { Race }
 import ./session
+import ./shared_race
 
 type Copying = copied | refused(link: Text) | too_long
 
@@ -20,7 +21,7 @@ action copy_link() {
 
   @copying = none
   doings = copy session.doings
-  @copying = await put_link(copy session.race)
+  @copying = await put_link(copy shared_race.race)
   await until session.doings != doings
   @copying = none
 }
