@@ -2,6 +2,8 @@ import icons { Icon }
 import router
 import widgets/dialog
 import widgets/shortcuts { Command }
+import ./activity
+import ./attempt { Attempt }
 import ./bell { BellSwitch }
 import ./board { Board }
 import ./controls { Controls }
@@ -34,7 +36,7 @@ with Speaker = BrowserSpeaker {}, Copier = BrowserCopier {}
 
 // No handler or task picks a strength of its own, apart from the hint's. That the hint is the
 // manager's move, and is shown and not played, is only tested.
-claim never uses opponent.choose except [Race.reply, Race.plan, session.hint]
+claim never uses opponent.choose except [Race.reply, Race.plan, activity.take_hint]
 claim never uses journey.plan except [Race.plan]
 
 // A race is replaced only by code that has found it not to be at stake, or has had it given up.
@@ -98,7 +100,7 @@ fn open_lesson(lesson: Lesson) {
 }
 
 fn leave_lesson() {
-  if not session.is_in_lesson { return }
+  if activity.current is :race(_) { return }
   session.back_to_race()
   scroll_to_top()
 }
@@ -160,7 +162,7 @@ view Page() {
         <BellSwitch/>
       </header>
       <div class="stage">
-        <Board game={session.game} pose={stage.shown}/>
+        <Board game={activity.game} pose={stage.shown}/>
       </div>
       <Panel/>
       if @is_setting_up {
@@ -189,51 +191,52 @@ view Page() {
 }
 
 view Panel() {
+  live standing = activity.standing
+
   <div class="panel" id="panel">
     if sharing.is_link_refused {
       <p class="alert warning" role="alert">"That link couldn't be opened."</p>
     }
-    if study.current is some(attempt) {
-      if session.shows_result {
-        <LessonResult attempt={attempt} on.open={open_lesson(value)} on.list={perform(:lessons)}/>
-      }
-      <Brief attempt={attempt} on.leave={leave_lesson()}/>
-    } else {
-      if session.shows_result {
-        <Result
-          race={shared_race.race}
-          on.again={session.start(shared_race.race.setup)}
-          on.change_game={perform(:new_game)}
-        />
-      }
-      if shared_race.loss is some(loss) {
-        <p class="alert warning" role="alert">{words.notice(loss)}</p>
-      }
+    match activity.current {
+      :race(race) => <RaceHeader race={race}/>
+      :lesson(attempt) => <LessonHeader attempt={attempt}/>
     }
-    <Scores
-      game={session.game}
-      is_over={session.is_over}
-      rival={if session.is_in_lesson { "Tutor" } else { shared_race.race.setup.skill?.title }}
-    />
+    <Scores game={activity.game} is_over={@standing.is_over} rival={@standing.rival}/>
     <News/>
-    if not session.is_over { <Controls game={session.game}/> }
+    if not @standing.is_over { <Controls game={activity.game}/> }
     <Toolbar/>
-    if not session.is_in_lesson { <CopyLink/> }
-    if shared_race.race.setup.skill is some(skill)
-        and not session.is_over
-        and not session.is_in_lesson {
-      <Notebook race={shared_race.race} skill={skill}/>
+    if activity.current is :race(race) {
+      <CopyLink/>
+      if race.setup.skill is some(skill) and not @standing.is_over {
+        <Notebook race={race} skill={skill}/>
+      }
     }
-    if not session.history.moves.is_empty() { <Logbook history={session.history}/> }
+    if not @standing.history.moves.is_empty() { <Logbook history={@standing.history}/> }
   </div>
+}
+
+view RaceHeader(race: Race) {
+  if session.shows_result {
+    <Result race={race} on.again={session.start(race.setup)} on.change_game={perform(:new_game)}/>
+  }
+  if shared_race.loss is some(loss) {
+    <p class="alert warning" role="alert">{words.notice(loss)}</p>
+  }
+}
+
+view LessonHeader(attempt: Attempt) {
+  if session.shows_result {
+    <LessonResult attempt={attempt} on.open={open_lesson(value)} on.list={perform(:lessons)}/>
+  }
+  <Brief attempt={attempt} on.leave={leave_lesson()}/>
 }
 
 view Toolbar() {
   <div class="toolbar">
-    <button class="ghost" disabled={not session.can_undo} on.click={perform(:undo)}>
+    <button class="ghost" disabled={not activity.standing.can_undo} on.click={perform(:undo)}>
       <Icon name={icons.undo_2}/>"Undo"
     </button>
-    <button class="ghost" disabled={session.choices.is_empty()} on.click={perform(:hint)}>
+    <button class="ghost" disabled={activity.choices.is_empty()} on.click={perform(:hint)}>
       <Icon name={icons.lightbulb}/>"Hint"
     </button>
     <button class="ghost" on.click={perform(:help)}><Icon name={icons.book_open}/>"Rules"</button>

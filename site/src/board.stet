@@ -1,4 +1,5 @@
 // The picture of the hotel.
+import ./activity
 import ./building { Crew, cars }
 import ./dragging
 import ./finale { Fireworks }
@@ -47,7 +48,7 @@ pub view Board(game: Game, pose: Pose) {
     }
     for figure in pose.figures { <Person figure={figure}/> }
     if session.aimed is some(move) { <Ghosts game={game} move={move}/> }
-    if not dragging.is_dragging { <Marks game={game} moves={session.choices}/> }
+    if not dragging.is_dragging { <Marks game={game} moves={activity.choices}/> }
     if session.champion is some(winner) { <Fireworks winner={winner}/> }
   </svg>
 }

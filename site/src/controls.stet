@@ -1,5 +1,6 @@
 // A button for every move that can be made.
 import icons { Icon }
+import ./activity
 import ./building { Car, Crew, cars, owner }
 import ./game { Game, Move }
 import ./rigging { every_drive }
@@ -7,7 +8,7 @@ import ./session
 import ./words
 
 pub view Controls(game: Game) {
-  live crew: Crew = if session.is_pages_turn { :gold } else { game.turn }
+  live crew: Crew = if activity.is_pages_turn { :gold } else { game.turn }
 
   <section class="controls {@crew.name}" aria-label="Moves" tabindex="-1">
     <h2>"Drive"</h2>
@@ -17,11 +18,11 @@ pub view Controls(game: Game) {
       }
     </div>
     <h2>"Transfer"</h2>
-    <Choices game={game} moves={session.choices.filter(move => move is :transfer(_, _))}>
+    <Choices game={game} moves={activity.choices.filter(move => move is :transfer(_, _))}>
       "Needs a guest, and a car with room at the same bridge."
     </Choices>
     <h2>"Reconnect"</h2>
-    <Choices game={game} moves={session.choices.filter(move => move is :reconnect(_, _))}>
+    <Choices game={game} moves={activity.choices.filter(move => move is :reconnect(_, _))}>
       "Needs two level cars in one wing."
     </Choices>
   </section>
@@ -43,7 +44,7 @@ view Drives(game: Game, car: Car) {
         notches => game.rigging.stop(@cable, notches, game.turn)
       ) {
         move = Move.drive(@cable, notches)
-        if not session.choices.has(move) { continue }
+        if not activity.choices.has(move) { continue }
         stop = game.rigging.stop(@cable, notches, game.turn)
         <MoveButton game={game} move={move}>
           <Icon name={if stop > game.floor(car) { icons.chevron_up } else { icons.chevron_down }}/>
@@ -57,7 +58,7 @@ view Drives(game: Game, car: Car) {
 // The children say what's missing when there are no such moves.
 view Choices(game: Game, moves: List<Move>, children: view()) {
   <div class="choices">
-    if session.choices.size > 0 and moves.is_empty() { <small>children()</small> }
+    if activity.choices.size > 0 and moves.is_empty() { <small>children()</small> }
     for move in moves key move {
       <MoveButton game={game} move={move}>
         match move {

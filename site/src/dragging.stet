@@ -1,5 +1,6 @@
 // Driving a pair by pulling either of its cars. The counterweight follows as you pull.
 import browser
+import ./activity
 import ./building { Car, owner }
 import ./game { Move }
 import ./layout
@@ -17,7 +18,7 @@ pub live is_dragging = @grip is not none
 
 // A grip belongs to one position, so it slips if that changes, as it does with Undo.
 task slip {
-  restart on session.choices
+  restart on activity.choices
 
   @grip = none
 }
@@ -35,10 +36,12 @@ task notice_lost_release {
   await until not @is_dragging
 }
 
-pub fn can_drag(car: Car) -> Bool { not drives_of(session.game.rigging.cable_of(car)).is_empty() }
+pub fn can_drag(car: Car) -> Bool {
+  not drives_of(activity.game.rigging.cable_of(car)).is_empty()
+}
 
 fn drives_of(cable: Cable) -> List<Int> {
-  session.choices.filter_map(move => {
+  activity.choices.filter_map(move => {
     if move is :drive(driven, notches) and driven == cable { notches } else { none }
   })
 }
@@ -55,19 +58,19 @@ pub fn pull(event: PointerEvent) {
   held = copy @grip else return
   if event.id != held.pointer { return }
 
-  cable = session.game.rigging.cable_of(held.car)
+  cable = activity.game.rigging.cable_of(held.car)
   floors = (held.start_y - event.client_y) * layout.width / event.width / layout.floor_height
   wanted = floors / F64(cable.climb_per_notch(owner(held.car)))
   reach = drives_of(cable) + [0]
   pulled = Grip { ..held, notches: wanted.clamp(F64(reach.min() else 0), F64(reach.max() else 0)) }
   @grip = pulled
-  stage.jump_to(pose.wound(session.game, cable, pulled.notches))
+  stage.jump_to(pose.wound(activity.game, cable, pulled.notches))
   session.aim(nearest_drive(pulled))
 }
 
 fn nearest_drive(held: Grip) -> Move? {
   notches = try Notches.of(try held.notches.round().to_int())
-  :drive(session.game.rigging.cable_of(held.car), notches)
+  :drive(activity.game.rigging.cable_of(held.car), notches)
 }
 
 pub fn release(event: PointerEvent) {

@@ -1,6 +1,6 @@
 // The question that comes before a new game, or a link's, takes the place of an unfinished one.
 import widgets/dialog
-import ./session
+import ./activity
 import ./shared_race
 
 // A yes is about the race that was on the screen. If a person has changed that in another tab,
@@ -15,9 +15,9 @@ pub fn may_replace_race() -> Bool {
     )
 
     if not is_given_up { return false }
-    given_up = copy session.doings
+    given_up = copy activity.doings
     await shared_race.catch_up()
-    if session.doings == given_up { break }
+    if activity.doings == given_up { break }
   }
 
   true

@@ -39,10 +39,10 @@ pub fn History.turn(self, index: Int) -> Turn? {
 
 pub fn History.last_turn(self) -> Turn? { @turn(@moves.size - 1) }
 
-pub fn History.moves_by(self, is_wanted: fn(Crew) -> Bool) -> List<Move> {
+pub fn History.moves_by(self, crews: [Crew]) -> List<Move> {
   var found = List<Move>()
   for index, move in @moves {
-    if is_wanted(@positions[index].turn) { found.push(move) }
+    if crews.has(@positions[index].turn) { found.push(move) }
   }
 
   found

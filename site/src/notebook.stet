@@ -1,10 +1,9 @@
 // Shows what the page has in mind: the stop that it checked, and the journey that it's counting on.
+import ./activity
 import ./journey { Journey, Leg }
 import ./layout { car_center }
 import ./opponent { Skill }
 import ./race { Race }
-import ./session
-import ./shared_race
 import ./stage
 import ./words
 
@@ -14,19 +13,14 @@ var plan = Plan.pending
 var is_open = true
 
 task make_plan {
-  run while @is_open and not session.is_in_lesson
-  restart on shared_race.race
+  run while @is_open and activity.current is :race(race)
 
   @plan = :pending
-  if shared_race.race.setup.skill is none
-      or session.is_pages_turn
-      or shared_race.race.history.moves.is_empty() {
-    return
-  }
+  if race.setup.skill is none or activity.is_pages_turn or race.history.moves.is_empty() { return }
 
   // Planning can take a moment, which would show as a stutter in a moving car.
   while stage.is_moving { await sleep(50ms) }
-  @plan = if shared_race.race.plan() is some(trip) { :found(trip) } else { :no_way }
+  @plan = if race.plan() is some(trip) { :found(trip) } else { :no_way }
 }
 
 pub view Notebook(race: Race, skill: Skill) {
@@ -93,7 +87,7 @@ fn describe(trip: Journey, leg: Leg) -> Text {
 pub view Route() {
   :found(trip) = @plan else return
 
-  if not @is_open or session.is_in_lesson { return }
+  if not @is_open or activity.current is :lesson(_) { return }
   <g class="route" transform="translate(23 0)">
     for index, leg in trip.legs key index {
       (from, to) = match leg {

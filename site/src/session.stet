@@ -1,4 +1,5 @@
 // The race or the lesson that's on the screen, and what people and the page do to it.
+import ./activity
 import ./bell
 import ./building { Crew }
 import ./game { Move }
@@ -17,47 +18,9 @@ table pause_before_reply(mover: Tab) -> Duration {
   :another_tab => 3s
 }
 
-// While a lesson is open, these are about the lesson, and the race is set aside.
-pub live is_in_lesson = study.current is not none
-pub live history = study.current?.history else shared_race.race.history
-pub live game = @history.game()
-
-pub live is_over = if @is_in_lesson {
-  study.verdict is not none
-} else {
-  shared_race.race.is_over()
-}
-
-pub live can_undo = if @is_in_lesson {
-  not @history.moves.is_empty()
-} else {
-  shared_race.race.can_undo()
-}
-
-fn is_person(crew: Crew) -> Bool {
-  if @is_in_lesson { crew == :gold } else { shared_race.race.is_person(crew) }
-}
-
-pub live is_pages_turn = not @is_over and not is_person(@game.turn)
-
-// All that people have chosen and played. A reply of the page's doesn't change it.
-pub live doings = (
-  study.current?.lesson,
-  shared_race.race.setup,
-  shared_race.race.seed,
-  @history.moves_by(crew => is_person(crew)),
-)
-
 // The result isn't announced until the picture has come to rest.
-pub live shows_result = @is_over and not stage.is_moving
-pub live champion: Crew? = if @shows_result { @game.winner() } else { none }
-
-// The moves that are on offer to whoever is at the screen.
-pub live choices: List<Move> = if stage.is_moving or @is_pages_turn {
-  []
-} else {
-  study.current?.moves() else shared_race.race.moves()
-}
+pub live shows_result = activity.standing.is_over and not stage.is_moving
+pub live champion: Crew? = if @shows_result { activity.game.winner() } else { none }
 
 // The move that the pointer or the focus is on.
 var pointed: Move? = none
@@ -70,13 +33,15 @@ var tapped: Move? = none
 pub live aimed: Move? = [@pointed, @tapped, @hinted].filter_map(move => move).first()
 pub live shows_hint = @pointed is none and @tapped is none and @hinted is not none
 
-pub fn aim(move: Move?) { @pointed = @choices.first_where(choice => choice == move) }
+pub fn aim(move: Move?) {
+  @pointed = activity.choices.first_where(choice => choice == move)
+}
 
 // A finger can't point at a mark, so its first tap previews the move, and its second makes it.
 pub fn tap(move: Move) {
   if @tapped == move { return play(move) }
   @pointed = none
-  @tapped = @choices.first_where(choice => choice == move)
+  @tapped = activity.choices.first_where(choice => choice == move)
 }
 
 pub fn forget_tap() { @tapped = none }
@@ -88,9 +53,9 @@ fn drop_previews() {
 }
 
 pub fn hint() {
-  if @choices.is_empty() { return }
+  if activity.choices.is_empty() { return }
   drop_previews()
-  @hinted = if study.is_open() { study.take_hint() } else { shared_race.race.hint() }
+  @hinted = activity.take_hint()
 }
 
 pub action start(setup: Setup) {
@@ -126,24 +91,19 @@ pub fn back_to_race() {
 // This cuts off any move that's being shown, along with its bell.
 fn show_afresh() {
   drop_previews()
-  stage.jump_to(pose.at_rest(@game))
+  stage.jump_to(pose.at_rest(activity.game))
 }
 
 pub action play(move: Move) {
   overlap if running
 
-  if @choices.has(move) { await make(move) }
+  if activity.choices.has(move) { await make(move) }
 }
 
 fn make(move: Move) {
-  keyframes = pose.keyframes(@game, move)
+  keyframes = pose.keyframes(activity.game, move)
   if keyframes.any(keyframe => not keyframe.arrivals.is_empty()) { bell.get_ready() }
-  if study.is_open() {
-    if not study.play(move) { return }
-  } else {
-    if not await shared_race.play(move) { return }
-  }
-
+  if not await activity.play(move) { return }
   drop_previews()
   stage.show(keyframes)
 }
@@ -151,14 +111,7 @@ fn make(move: Move) {
 pub action undo() {
   overlap if running
 
-  if study.is_open() {
-    if not @can_undo { return }
-    study.undo()
-  } else {
-    if not await shared_race.undo() { return }
-  }
-
-  show_change()
+  if await activity.undo() { show_change() }
 }
 
 // Shows a change that isn't played out as a move: an Undo, or whatever another tab has done.
@@ -171,23 +124,15 @@ pub fn show_change() {
 pub fn settle() {
   @pointed = none
   @tapped = none
-  stage.show([Keyframe { pose: pose.at_rest(@game), time: 400ms }])
+  stage.show([Keyframe { pose: pose.at_rest(activity.game), time: 400ms }])
 }
 
-task show_first_position { stage.jump_to(pose.at_rest(@game)) }
+task show_first_position { stage.jump_to(pose.at_rest(activity.game)) }
 
 task reply {
-  run while @is_pages_turn and not stage.is_moving and not @is_in_lesson
-  restart on shared_race.race
+  run while activity.is_pages_turn and not stage.is_moving
+  restart on activity.current
 
-  await sleep(pause_before_reply(shared_race.last_changed_in))
-  await make(shared_race.race.reply() else return)
-}
-
-task reply_in_lesson {
-  run while @is_pages_turn and not stage.is_moving and @is_in_lesson
-  restart on study.current
-
-  await sleep(pause_before_reply(:this_tab))
-  await make(study.current?.reply() else return)
+  await sleep(pause_before_reply(activity.standing.last_changed_in))
+  await make(activity.reply() else return)
 }

@@ -55,8 +55,8 @@ pub fn catch_up() { await @shared.catch_up() }
 // What has come between a press and its save, while this tab was catching up.
 type Meanwhile = nothing | own_change | another_tabs_change | lesson
 
-// A move or an Undo was meant for the race on the screen, and would erase a newer one. So each calls
-// this first, and goes by the answer.
+// A move or an Undo was meant for the race on the screen, and would erase a newer one. So each
+// calls this first, and goes by the answer.
 fn wait_to_save() -> Meanwhile {
   shown = copy @race
   await catch_up()

@@ -2,10 +2,10 @@
 import browser
 import icons { Icon }
 import router
+import ./activity
 import ./copier { Copier }
 import ./link
 import ./race { Race }
-import ./session
 import ./shared_race
 
 type Copying = copied | refused(link: Text) | too_long
@@ -20,9 +20,9 @@ action copy_link() {
   restart if running
 
   @copying = none
-  doings = copy session.doings
+  doings = copy activity.doings
   @copying = await put_link(copy shared_race.race)
-  await until session.doings != doings
+  await until activity.doings != doings
   @copying = none
 }
 
@@ -40,8 +40,8 @@ pub live is_link_refused = refuse_link.running
 pub action refuse_link() {
   restart if running
 
-  doings = copy session.doings
-  await until session.doings != doings
+  doings = copy activity.doings
+  await until activity.doings != doings
 }
 
 pub view CopyLink() {

@@ -1,7 +1,7 @@
 // The lesson that this tab has open, and the awards that all tabs share. It knows nothing of the
 // saved game, so it can't change that.
 import storage
-import ./attempt { Attempt, Verdict }
+import ./attempt { Attempt }
 import ./awards { Award, Awards }
 import ./game { Move }
 import ./lesson { Lesson }
@@ -18,8 +18,7 @@ pub live earned: Awards = (@shared.found else Awards()).joined(@unsaved)
 
 pub var current: Attempt? = none
 
-pub live verdict: Verdict? = @current?.verdict()
-
+// This is how the race keeps out of a lesson. The rest of the page asks `activity.current`.
 pub fn is_open() -> Bool { @current is not none }
 
 pub fn open(lesson: Lesson) { @current = Attempt(lesson) }
@@ -54,6 +53,10 @@ pub fn take_hint() -> Move? {
   attempt.take_hint()
 }
 
-pub fn undo() {
-  if edit @current is some(attempt) { attempt.undo() }
+// Returns false if there's nothing to take back.
+pub fn undo() -> Bool {
+  edit attempt = @current else return false
+  if attempt.history.moves.is_empty() { return false }
+  attempt.undo()
+  true
 }

@@ -106,6 +106,16 @@ pub fn lesson_headline(game: Game, is_over: Bool) -> Text {
   if game.turn == :gold { "Your turn" } else { "Jade is thinking…" }
 }
 
+pub fn welcome(is_newcomer: Bool) -> Text {
+  "Bring three guests to the roof. Click an arrow or drag a car to drive it. "
+    + "Every climb sends a rival car down."
+    + if is_newcomer { " New here? Try a lesson." } else { "" }
+}
+
+pub fn challenge(move_count: Int) -> Text {
+  "Win in {move_count.with_noun("move", "moves")}, whatever Jade does."
+}
+
 pub fn notice(loss: Loss) -> Text {
   match loss {
     :cut_short(moves_kept) => "The saved game couldn't be played past move {moves_kept}."
