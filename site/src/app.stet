@@ -22,6 +22,7 @@ import ./news { News }
 import ./notebook { Notebook }
 import ./opponent
 import ./other_tabs
+import ./previews
 import ./race { Race }
 import ./scores { Scores }
 import ./session
@@ -78,7 +79,7 @@ fn perform(action: Action) {
   dragging.cancel()
   match action {
     :undo => session.undo()
-    :hint => session.hint()
+    :hint => previews.hint()
     :help => @is_helping = true
     :let_go => {}
     :lessons => {
@@ -154,7 +155,7 @@ view Page() {
     role="presentation"
     on.keydown={press(event)}
     on.pointerdown={marks.note_press(event)}
-    on.click={session.forget_tap()}
+    on.click={previews.forget_tap()}
   >
     <main>
       <header>

@@ -11,6 +11,7 @@ import ./marks { Marks }
 import ./notebook { Route }
 import ./people { Person }
 import ./pose { Pose }
+import ./previews
 import ./rigging { Cable }
 import ./scenery { Scenery }
 import ./session
@@ -47,7 +48,7 @@ pub view Board(game: Game, pose: Pose) {
       />
     }
     for figure in pose.figures { <Person figure={figure}/> }
-    if session.aimed is some(move) { <Ghosts game={game} move={move}/> }
+    if previews.aimed is some(move) { <Ghosts game={game} move={move}/> }
     if not dragging.is_dragging { <Marks game={game} moves={activity.choices}/> }
     if session.champion is some(winner) { <Fireworks winner={winner}/> }
   </svg>

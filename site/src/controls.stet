@@ -3,6 +3,7 @@ import icons { Icon }
 import ./activity
 import ./building { Car, Crew, cars, owner }
 import ./game { Game, Move }
+import ./previews
 import ./rigging { every_drive }
 import ./session
 import ./words
@@ -80,11 +81,11 @@ view Choices(game: Game, moves: List<Move>, children: view()) {
 view MoveButton(game: Game, move: Move, children: view()) {
   <button
     aria-label={words.command(game, move)}
-    class.aimed={session.aimed == move}
-    on.pointermove={session.aim(move)}
-    on.pointerleave={session.aim(none)}
-    on.focus={session.aim(move)}
-    on.blur={session.aim(none)}
+    class.aimed={previews.aimed == move}
+    on.pointermove={previews.aim(move)}
+    on.pointerleave={previews.aim(none)}
+    on.focus={previews.aim(move)}
+    on.blur={previews.aim(none)}
     on.click={session.play(move)}
   >
     children()

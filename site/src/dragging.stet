@@ -5,6 +5,7 @@ import ./building { Car, owner }
 import ./game { Move }
 import ./layout
 import ./pose
+import ./previews
 import ./rigging { Cable, Notches }
 import ./session
 import ./stage
@@ -49,7 +50,7 @@ fn drives_of(cable: Cable) -> List<Int> {
 pub fn grab(car: Car, event: PointerEvent) {
   if event.button == 0 and @grip is none and can_drag(car) {
     @grip = Grip { car, pointer: event.id, start_y: event.client_y }
-    session.forget_tap()
+    previews.forget_tap()
   }
 }
 
@@ -65,7 +66,7 @@ pub fn pull(event: PointerEvent) {
   pulled = Grip { ..held, notches: wanted.clamp(F64(reach.min() else 0), F64(reach.max() else 0)) }
   @grip = pulled
   stage.jump_to(pose.wound(activity.game, cable, pulled.notches))
-  session.aim(nearest_drive(pulled))
+  previews.aim(nearest_drive(pulled))
 }
 
 fn nearest_drive(held: Grip) -> Move? {

@@ -3,6 +3,7 @@
 import ./building { Car, cars }
 import ./game { Game, Move }
 import ./layout { car_center, car_height, floor_y, shaft_x }
+import ./previews
 import ./session
 import ./words
 
@@ -16,7 +17,9 @@ pub fn note_press(event: PointerEvent) { @is_finger = event.touch }
 fn choose(move: Move, event: PointerEvent) {
   // The page takes any click that reaches it for a tap elsewhere.
   event.stop_propagation()
-  if @is_finger { session.tap(move) } else { session.play(move) }
+
+  // A finger can't point at a mark, so its first tap previews the move, and its second makes it.
+  if @is_finger and previews.tapped != move { previews.tap(move) } else { session.play(move) }
 }
 
 pub view Marks(game: Game, moves: List<Move>) {
@@ -25,10 +28,10 @@ pub view Marks(game: Game, moves: List<Move>) {
       <g
         class="mark"
         role="presentation"
-        class.aimed={session.aimed == move}
+        class.aimed={previews.aimed == move}
         data-move={words.command(game, move)}
-        on.pointermove={session.aim(move)}
-        on.pointerleave={session.aim(none)}
+        on.pointermove={previews.aim(move)}
+        on.pointerleave={previews.aim(none)}
         on.click={choose(move, event)}
       >
         match move {

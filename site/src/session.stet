@@ -1,4 +1,4 @@
-// The race or the lesson that's on the screen, and what people and the page do to it.
+// Carries out what people and the page do to a race or a lesson, and has the picture show it.
 import ./activity
 import ./bell
 import ./building { Crew }
@@ -6,6 +6,7 @@ import ./game { Move }
 import ./giving_up
 import ./lesson { Lesson }
 import ./pose { Keyframe }
+import ./previews
 import ./race { Race, Setup }
 import ./shared_race { Tab }
 import ./stage
@@ -21,42 +22,6 @@ table pause_before_reply(mover: Tab) -> Duration {
 // The result isn't announced until the picture has come to rest.
 pub live shows_result = activity.standing.is_over and not stage.is_moving
 pub live champion: Crew? = if @shows_result { activity.game.winner() } else { none }
-
-// The move that the pointer or the focus is on.
-var pointed: Move? = none
-var hinted: Move? = none
-
-// The move whose mark a finger has tapped once.
-var tapped: Move? = none
-
-// The move that's being previewed.
-pub live aimed: Move? = [@pointed, @tapped, @hinted].filter_map(move => move).first()
-pub live shows_hint = @pointed is none and @tapped is none and @hinted is not none
-
-pub fn aim(move: Move?) {
-  @pointed = activity.choices.first_where(choice => choice == move)
-}
-
-// A finger can't point at a mark, so its first tap previews the move, and its second makes it.
-pub fn tap(move: Move) {
-  if @tapped == move { return play(move) }
-  @pointed = none
-  @tapped = activity.choices.first_where(choice => choice == move)
-}
-
-pub fn forget_tap() { @tapped = none }
-
-fn drop_previews() {
-  @pointed = none
-  @tapped = none
-  @hinted = none
-}
-
-pub fn hint() {
-  if activity.choices.is_empty() { return }
-  drop_previews()
-  @hinted = activity.take_hint()
-}
 
 pub action start(setup: Setup) {
   skip if running
@@ -90,7 +55,7 @@ pub fn back_to_race() {
 
 // This cuts off any move that's being shown, along with its bell.
 fn show_afresh() {
-  drop_previews()
+  previews.drop_all()
   stage.jump_to(pose.at_rest(activity.game))
 }
 
@@ -104,7 +69,7 @@ fn make(move: Move) {
   keyframes = pose.keyframes(activity.game, move)
   if keyframes.any(keyframe => not keyframe.arrivals.is_empty()) { bell.get_ready() }
   if not await activity.play(move) { return }
-  drop_previews()
+  previews.drop_all()
   stage.show(keyframes)
 }
 
@@ -116,14 +81,13 @@ pub action undo() {
 
 // Shows a change that isn't played out as a move: an Undo, or whatever another tab has done.
 pub fn show_change() {
-  drop_previews()
+  previews.drop_all()
   settle()
 }
 
 // Brings the picture back to the game as it stands.
 pub fn settle() {
-  @pointed = none
-  @tapped = none
+  previews.drop_all_but_hint()
   stage.show([Keyframe { pose: pose.at_rest(activity.game), time: 400ms }])
 }
 
