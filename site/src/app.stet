@@ -1,5 +1,4 @@
 import icons { Icon }
-import router
 import widgets/dialog
 import widgets/shortcuts { Command }
 import ./activity
@@ -14,7 +13,7 @@ import ./help { Help }
 import ./journey
 import ./lesson { Lesson }
 import ./lesson_views { Brief, LessonList }
-import ./link
+import ./link_opening { LinkRefusal, link_opener }
 import ./logbook { Logbook }
 import ./marks
 import ./new_game { NewGame }
@@ -74,6 +73,15 @@ var is_setting_up = false
 var is_listing_lessons = false
 var is_helping = false
 
+// Nothing reads this. Making it starts the watch on the address bar.
+live links = link_opener(on.close_dialogs: close_dialogs())
+
+fn close_dialogs() {
+  @is_setting_up = false
+  @is_listing_lessons = false
+  @is_helping = false
+}
+
 fn perform(action: Action) {
   // Any command ends a drag, since a dialog would hide the pointer's release from the picture.
   dragging.cancel()
@@ -87,7 +95,7 @@ fn perform(action: Action) {
       @is_listing_lessons = true
     }
     :new_game => {
-      leave_lesson()
+      session.leave_lesson()
       @is_setting_up = true
     }
   }
@@ -97,49 +105,7 @@ fn open_lesson(lesson: Lesson) {
   @is_listing_lessons = false
   session.open_lesson(lesson)
   Window.focus("lesson-title")
-  scroll_to_top()
-}
-
-fn leave_lesson() {
-  if activity.current is :race(_) { return }
-  session.back_to_race()
-  scroll_to_top()
-}
-
-// A link stays in the address bar while its question is open, so that a reload asks again.
-task open_link {
-  run while router.fragment() != ""
-  restart on router.fragment()
-
-  // A pasted link arrives as Back does, and that declines any question. So let the event pass
-  // first.
-  await sleep(0s)
-  if link.read(router.fragment()) is some(linked) {
-    sharing.refuse_link.stop()
-    uncover_race()
-    await session.adopt(linked)
-  } else {
-    sharing.refuse_link()
-  }
-
-  sharing.drop_link()
-  scroll_to_top()
-}
-
-// "Give up this game?" mustn't be taken to be about a lesson.
-fn uncover_race() {
-  dragging.cancel()
-  leave_lesson()
-  @is_setting_up = false
-  @is_listing_lessons = false
-  @is_helping = false
-}
-
-// The button that was pressed may be far below the hotel. It's the page that scrolls on an upright
-// phone, and the panel elsewhere.
-fn scroll_to_top() {
-  Window.scroll("panel", 0, 0)
-  Window.scroll("html", 0, 0)
+  session.scroll_to_top()
 }
 
 view Page() {
@@ -195,9 +161,7 @@ view Panel() {
   live standing = activity.standing
 
   <div class="panel" id="panel">
-    if sharing.is_link_refused {
-      <p class="alert warning" role="alert">"That link couldn't be opened."</p>
-    }
+    <LinkRefusal/>
     match activity.current {
       :race(race) => <RaceHeader race={race}/>
       :lesson(attempt) => <LessonHeader attempt={attempt}/>
@@ -229,7 +193,7 @@ view LessonHeader(attempt: Attempt) {
   if session.shows_result {
     <LessonResult attempt={attempt} on.open={open_lesson(value)} on.list={perform(:lessons)}/>
   }
-  <Brief attempt={attempt} on.leave={leave_lesson()}/>
+  <Brief attempt={attempt} on.leave={session.leave_lesson()}/>
 }
 
 view Toolbar() {

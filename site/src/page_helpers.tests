@@ -40,6 +40,18 @@ pub fn saved_race(tab: BrowserTab) -> SavedRace {
 
 pub fn link_to(race: Race) -> Text { "/#" + link.write(race) }
 
+// Presses "Copy link", and gives the link's path, query and fragment.
+pub fn copy_from(tab: BrowserTab) -> Text {
+  tab.click("Copy link")
+  expect tab.is_visible("Link copied.")
+  without_origin(tab.copied() else "")
+}
+
+pub fn without_origin(address: Str) -> Text {
+  expect address.starts_with("http")
+  "/" + ((address.cut_text("://").1 else "").cut('/').1 else "")
+}
+
 // The simulated browser has no sound, so a test that rings the bell has to move to Chromium, which
 // is much slower. This switches the bell off in all of the browser's tabs.
 pub fn mute(tab: BrowserTab) { tab.click("Bell") }

@@ -31,13 +31,7 @@ pub action start(setup: Setup) {
   if await giving_up.may_replace_race() { replace_race(shared_race.new_race(setup)) }
 }
 
-// Makes a race that came by a link this browser's own, unless a person would rather keep theirs.
-pub fn adopt(linked: Race) {
-  await shared_race.catch_up()
-  if linked != shared_race.race and await giving_up.may_replace_race() { replace_race(linked) }
-}
-
-fn replace_race(next: Race) {
+pub fn replace_race(next: Race) {
   shared_race.replace_with(next)
   show_afresh()
 }
@@ -47,10 +41,19 @@ pub fn open_lesson(lesson: Lesson) {
   show_afresh()
 }
 
-pub fn back_to_race() {
+pub fn leave_lesson() {
+  if activity.current is :race(_) { return }
   study.close()
   shared_race.look_again()
   show_afresh()
+  scroll_to_top()
+}
+
+// The button that was pressed may be far below the hotel. It's the page that scrolls on an upright
+// phone, and the panel elsewhere.
+pub fn scroll_to_top() {
+  Window.scroll("panel", 0, 0)
+  Window.scroll("html", 0, 0)
 }
 
 // This cuts off any move that's being shown, along with its bell.

@@ -1,29 +1,29 @@
-// Sending a race by a link, and what the page says about one.
+// Sending a race by a link. link_opening.stet has the other end.
 import browser
 import icons { Icon }
 import router
 import ./activity
 import ./copier { Copier }
 import ./link
+import ./passing_notice { passing_notice }
 import ./race { Race }
 import ./shared_race
 
 type Copying = copied | refused(link: Text) | too_long
 
-var copying: Copying? = none
+live copying = passing_notice<Copying>()
 
 // The page's path and query.
-live page_address: Text = router.url.cut('#').0
+pub live page_address: Text = router.url.cut('#').0
 
 // The page's reply doesn't put a link out of date, since whoever opens it gets the same one.
 action copy_link() {
   restart if running
 
-  @copying = none
+  @copying.clear()
   doings = copy activity.doings
-  @copying = await put_link(copy shared_race.race)
-  await until activity.doings != doings
-  @copying = none
+  outcome = await put_link(copy shared_race.race)
+  @copying.show(outcome, doings)
 }
 
 fn put_link(race: Race) -> Copying {
@@ -32,27 +32,15 @@ fn put_link(race: Race) -> Copying {
   if await Copier.put(address) == :copied { :copied } else { :refused(address) }
 }
 
-// Takes the link out of the address bar, and out of the tab's history.
-pub fn drop_link() { router.replace(Href.on_this_site(@page_address) else "/") }
-
-pub live is_link_refused = refuse_link.running
-
-pub action refuse_link() {
-  restart if running
-
-  doings = copy activity.doings
-  await until activity.doings != doings
-}
-
 pub view CopyLink() {
   <div class="sharing">
     <button class="ghost" on.click={copy_link()}><Icon name={icons.link}/>"Copy link"</button>
     <span role="status">
-      if @copying == :copied { "Link copied." }
-      if @copying == :too_long { "This game is too long for a link." }
-      if @copying is some(:refused(_)) { "Copy it by hand:" }
+      if @copying.shown == :copied { "Link copied." }
+      if @copying.shown == :too_long { "This game is too long for a link." }
+      if @copying.shown is some(:refused(_)) { "Copy it by hand:" }
     </span>
-    if @copying is some(:refused(address)) {
+    if @copying.shown is some(:refused(address)) {
       <textarea
         aria-label="Link to this game"
         readonly
