@@ -130,6 +130,18 @@ test "awards that can't be read start blank, and the game is unaffected" {
   expect listed(tab) == ["1 star"] and saved_race(tab) == saved
 }
 
+test "an open tab keeps its awards if their save is spoiled, but not if it's cleared" {
+  tab = open_without_bell()
+  solve_fifth_lesson(tab)
+  text: Text? = each(some("[3"), none)
+  tab.store(:local, "lessons", text, is_heard: each(true, false))
+  kept: List<Text> = if text is none { [] } else { ["5 star"] }
+  expect listed(tab) == kept
+  solve_first_lesson(tab)
+  tab.reload()
+  expect listed(tab) == ["1 star"] + kept
+}
+
 test "an award that couldn't be saved is listed, and is saved with the next" {
   tab = open_without_bell()
   tab.set_storage_full(true)

@@ -12,9 +12,8 @@ pub helper shared_save<T: Json + Copy + Owned>(key: Str, slot: storage.slot<T>, 
   // The save as this tab last saw it. Any other text was saved by another tab.
   var known_text: Text? = Storage.get(:local, key)
 
-  // What that text holds, unless it's missing or can't be read.
+  // The newest save that this tab could read, or none if nothing is saved.
   pub var found: T? = slot.found
-  pub live is_unreadable = @known_text is not none and @found is none
 
   // Takes up any save that this tab has slept through. That's enough for showing it, but not for
   // saving over it.
@@ -22,7 +21,9 @@ pub helper shared_save<T: Json + Copy + Owned>(key: Str, slot: storage.slot<T>, 
     text = Storage.get(:local, key)
     if text == @known_text { return }
     @known_text = text
-    @found = if text is some(saved) { json.try_decode<T>(saved) } else { none }
+
+    // A text that can't be read is passed over, so that it costs this tab nothing.
+    @found = if text is some(saved) { json.try_decode<T>(saved) else return } else { none }
     on.outside_change()
   }
 

@@ -12,19 +12,17 @@ const save_key = "race"
 live slot = storage.slot(save_key, SavedRace { setup: Setup {}, seed: 0, moves: [] })
 live shared = other_tabs.shared_save(save_key, @slot, on.outside_change: follow_another_tab())
 
-pub var race: Race = if @shared.found is some(saved) {
+pub var race: Race = if @slot.found is some(saved) {
   saving.unpack(saved)
 } else {
   new_race(Setup {})
 }
 
 // What couldn't be opened of the save, until a person next changes the race.
-pub var loss: Loss? = if @shared.is_unreadable {
+pub var loss: Loss? = if @slot.is_unreadable {
   :unreadable
-} else if @shared.found is some(saved) {
-  saving.loss_from(saved, @race)
 } else {
-  none
+  saving.loss_from(@slot.value, @race)
 }
 
 pub type Tab = this_tab | another_tab
