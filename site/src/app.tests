@@ -1,7 +1,7 @@
 import test_tabs { css, open_tab, wait }
 import ./helpers { moves_of, neck_and_neck }
 import ./page_helpers {
-  cable_ends, car_floors, guest_places, hanging_length, lit_lamps, make_move, open_on_phone,
+  cable_ends, car_floors, guest_places, hanging_length, lit_lamps, make_move, mute, open_on_phone,
   open_saved, open_with_friend, reload_with, start_game,
 }
 import ./saving { SavedRace }
@@ -78,6 +78,26 @@ test "guests who reach the roof are counted for their own crews" {
   expect tab.texts(css(".news p")) == [
     "Gold: B climbs to the roof, and D sinks to floor 4. A Gold guest arrives. A Jade guest arrives.",
   ]
+}
+
+test "the first game in README.md goes as it says" {
+  tab = open_tab("/")
+  mute(tab)
+  for button in ["New game", "A friend", "Start"] { tab.click(button) }
+  for (row, label, news) in [
+    (".drives.rose", "4", "Gold: B climbs to floor 4, and D sinks to floor 6."),
+    (".choices", "F B", "Jade: A Jade guest crosses from F to B on floor 4."),
+    (
+      ".drives.rose",
+      "R",
+      "Gold: B climbs to the roof, and D sinks to floor 4. A Gold guest arrives. A Jade guest arrives.",
+    ),
+  ] {
+    make_move(tab, css("{row} button", text: label))
+    expect tab.texts(css(".news p")) == [news]
+  }
+
+  expect lit_lamps(tab) == (1, 1)
 }
 
 test "a cable is drawn at one length all through a drive" {
