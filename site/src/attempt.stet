@@ -94,7 +94,9 @@ pub fn Attempt.undo(edit self) {
   }
 
   index = @history.earlier().find_last_where(before => before.turn == :gold) else return
+  prove @history.earlier()[index..].count(before => before.turn == :gold) == 1
   @history.take_back(index)
+  prove @history.earlier() == (old @history).earlier()[..index]
   @is_helped = true
 }
 

@@ -27,6 +27,7 @@ pub var loss: Loss? = if @slot.is_unreadable {
 
 pub type Tab = this_tab | another_tab
 
+// Where the race's latest move, Undo or replacement was made.
 pub var last_changed_in = Tab.this_tab
 
 pub fn new_race(setup: Setup) -> Race { Race(setup, Random.below(1_000_000)) }
@@ -43,6 +44,8 @@ fn follow_another_tab() {
   @race = saving.unpack(saved)
   @loss = saving.loss_from(saved, @race)
   @last_changed_in = :another_tab
+
+  // No press of this tab's has led here, so the session has to be told.
   if not study.is_open() { session.show_change() }
 }
 
